@@ -1,0 +1,29 @@
+# Notes
+
+## Open questions about the spec
+- **May the projected calendar narrow a range?** We say no. A range that trusted the projection to
+  within a day would be shorter, but a surprise decision would then move it, and not only narrow it.
+  So a range grows by a day for each month since the last announcement, and the projected date is
+  shown beside it. Until one announcement is recorded, there are no ranges.
+- **Which evening is an evening event on?** We take the one that opens its lunar day, as in "malam
+  27 Rejab". That is the civil day before the daytime of the same lunar day.
+- **What becomes of an event on the 30th of a month that has 29 days?** We say that it isn't held.
+  An event that should move to the 29th is given as the month's `last` day.
+- **How is a mistyped announcement put right?** The spec doesn't say. It can be withdrawn, with a
+  reason, and the history keeps both entries. That is the only way for a range to widen.
+- **What is a booking?** We count each event as one. A hall and a caterer with different preparation
+  times are two events.
+
+## Rules that must always hold
+1. A month's start is final only when I've recorded its announcement. Neither the projection nor
+   arithmetic makes it so.
+2. Every month has 29 or 30 days. An announcement that would break this is refused, any other is
+   taken, and a refusal changes nothing.
+3. Whatever the committee goes on to decide, my event falls within the dates that I was told to
+   hold.
+4. A new announcement can only narrow a range.
+5. An evening event is on the civil day before the daytime of its lunar day.
+6. I'm told of every notice that changes, and of every coming booking that has two or more dates.
+7. Nothing that I've recorded is lost or rewritten, even by a crash or by two runs at once.
+
+## Other rules
