@@ -1,0 +1,44 @@
+// Civil dates as day numbers, and ranges of them.
+import time
+
+// Days since 1970-01-01. A range that's far from any announcement can run past the years that
+// `time.Date` covers, so this is wider than `time.DayNumber`.
+pub type Day = Int
+
+// Both ends are included, so a range is never empty.
+pub data Range { earliest: Day, latest: Day } where earliest <= latest
+
+pub fn Range.of_ends(earliest: Day, latest: Day) -> Range? {
+  if earliest <= latest { Range { earliest, latest } } else { none }
+}
+
+pub fn Range.size(self) -> Int { @latest - @earliest + 1 }
+
+pub fn Range.has(self, day: Day) -> Bool { @earliest <= day <= @latest }
+
+pub fn Range.shifted(self, days: Int) -> Range {
+  Range { earliest: @earliest + days, latest: @latest + days }
+}
+
+pub fn Range.overlap(self, other: Range) -> Range? {
+  Range.of_ends(max(@earliest, other.earliest), min(@latest, other.latest))
+}
+
+pub Range is Shown {
+  fn text(self) -> Text {
+    if @size() == 1 { return day_text(@earliest) }
+    "{day_text(@earliest)} {if @size() == 2 { "or" } else { "to" }} {day_text(@latest)}"
+  }
+}
+
+const weekdays: [Str; 7] = ["Mon", "Tue", "Wed", "Thu", "Fri", "Sat", "Sun"]
+
+// Returns a date such as "Mon 2027-02-08".
+pub fn day_text(day: Day) -> Text {
+  number = time.DayNumber.of(day) else {
+    return if day < 0 { "a day before the year 0" } else { "a day after the year 9999" }
+  }
+
+  date = time.Date.from_day_number(number)
+  "{weekdays[date.weekday() - 1]} {date}"
+}
