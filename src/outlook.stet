@@ -1,0 +1,132 @@
+// Turns a lunar date into the civil dates on which it could fall.
+import ./calendar { Calendar }
+import ./civil { Range }
+import ./lunar
+
+// A lunar day runs from sunset to sunset, so its evening comes before its daytime.
+pub table Time | days_early: Int {
+  daytime      | 0
+  evening      | 1
+}
+
+pub type Dates =
+  | unknown  // Nothing has been announced.
+  | within(Range)
+  | only_if_long(Range)  // It's on a 30th, and the month may yet have 29 days.
+  | not_held             // It's on the 30th of a month that has 29 days.
+
+pub fn Dates.range(self) -> Range? {
+  match self {
+    :within(range) | :only_if_long(range) => range
+    :unknown | :not_held => none
+  }
+}
+
+pub data Outlook { dates: Dates, is_final: Bool }
+
+pub fn of(calendar: Calendar, date: lunar.Date, time: Time) -> Outlook {
+  claim (result.dates is :unknown) == calendar.starts.is_empty()
+
+  // A date is final just when the starts that decide it were announced, and then no doubt is left.
+  spec is_start_announced = any known in calendar.starts { known.month == date.month.number }
+  spec is_end_announced = any known in calendar.starts { known.month == date.month.number + 1 }
+  claim result.is_final == match date.day {
+    :numbered(_) => is_start_announced
+    :thirtieth => is_start_announced and is_end_announced
+    :last => is_end_announced
+  }
+
+  claim if result.is_final {
+    result.dates is :not_held or (result.dates is :within(range) and range.earliest == range.latest)
+  }
+
+  Outlook { dates: possible_dates(calendar, date, time), is_final: is_final(calendar, date) }
+}
+
+fn is_final(calendar: Calendar, date: lunar.Date) -> Bool {
+  has_start = calendar.recorded_start(date.month.number) is not none
+  has_end = calendar.recorded_start(date.month.number + 1) is not none
+  match date.day {
+    :numbered(_) => has_start
+    :thirtieth => has_start and has_end
+    :last => has_end
+  }
+}
+
+fn possible_dates(calendar: Calendar, date: lunar.Date, time: Time) -> Dates {
+  starts = calendar.start_range(date.month.number) else return :unknown
+  next_starts = calendar.start_range(date.month.number + 1) else return :unknown
+  first_days = starts.shifted(-time.days_early)
+  last_days = next_starts.shifted(-1 - time.days_early)
+  match date.day {
+    :numbered(number) => :within(first_days.shifted(number - 1))
+    :last => :within(last_days)
+    :thirtieth => {
+      thirtieths = first_days.shifted(29).overlap(last_days) else return :not_held
+      may_be_short = first_days.shifted(28).overlap(last_days) is not none
+      if may_be_short { :only_if_long(thirtieths) } else { :within(thirtieths) }
+    }
+  }
+}
+
+// The civil day of an event, if `truth` lists every month's first day. It's none if it isn't held.
+spec fn true_day(truth: [Int], date: lunar.Date, time: Time) -> Int? {
+  start = try truth.get(date.month.number)
+  length = (try truth.get(date.month.number + 1)) - start
+  number = match date.day {
+    :numbered(n) => n
+    :thirtieth => 30
+    :last => length
+  }
+
+  if number > length { return none }
+  if time is :evening { start + number - 2 } else { start + number - 1 }
+}
+
+// Whatever the committee goes on to decide, the event turns out as its outlook said.
+pub proof fn outlook_comes_true(known: Calendar, truth: [Int], date: lunar.Date, time: Time) {
+  require known.could_become(truth), date.month.number + 1 < truth.size
+
+  spec actual = true_day(truth, date, time)
+  claim match of(known, date, time).dates {
+    :unknown => known.starts.is_empty()
+    :within(range) => actual is some(day) and range.earliest <= day <= range.latest
+    :only_if_long(range) => if actual is some(day) { range.earliest <= day <= range.latest }
+    :not_held => actual is none
+  }
+
+  calendar.truth_is_allowed(known, truth, date.month.number)
+  calendar.truth_is_allowed(known, truth, date.month.number + 1)
+}
+
+spec fn is_inside(inner: Range, outer: Range) -> Bool {
+  outer.earliest <= inner.earliest and inner.latest <= outer.latest
+}
+
+// A new announcement adds no date to an event's range, and reopens nothing that was settled.
+pub proof fn outlook_only_narrows(before: Calendar, after: Calendar, date: lunar.Date, time: Time) {
+  require before.leads_to(after)
+
+  spec was = of(before, date, time)
+  spec now = of(after, date, time)
+  claim if was.is_final { now == was }
+  claim match was.dates {
+    :unknown => true
+    :within(outer) => now.dates is :within(inner) and is_inside(inner, outer)
+    :only_if_long(outer) => match now.dates {
+      :within(inner) | :only_if_long(inner) => is_inside(inner, outer)
+      :not_held => true
+      :unknown => false
+    }
+    :not_held => now.dates is :not_held
+  }
+
+  calendar.start_ranges_only_narrow(before, after, date.month.number)
+  calendar.start_ranges_only_narrow(before, after, date.month.number + 1)
+}
+
+// An evening event is one civil day before a daytime event on the same lunar date.
+pub proof fn evening_is_the_day_before(known: Calendar, date: lunar.Date) {
+  claim of(known, date, :evening).dates.range()
+    == of(known, date, :daytime).dates.range().map(range => range.shifted(-1))
+}
