@@ -74,6 +74,13 @@ fn reach(known: Start, month: MonthNumber) -> Range {
 // A start that would give some month fewer than 29 days or more than 30.
 pub data Conflict { start: Start, allowed: Range }
 
+pub Conflict is Shown {
+  fn text(self) -> Text {
+    "{lunar.month_name(@start.month)} can't start on {civil.day_text(@start.day)}: "
+      + "months have 29 or 30 days, so the other starts allow only {@allowed}"
+  }
+}
+
 // Recording a start for a second time changes nothing.
 pub fn Calendar.record(edit self, start: Start) {
   claim succeeds == (old self).allows(start.month, start.day)

@@ -1,0 +1,88 @@
+// All that the secretary has entered, and the calendar that follows from it.
+import json { Json }
+import time
+import ./calendar { Calendar, Start }
+import ./civil
+import ./label { Label }
+import ./lunar
+
+pub data Announcement { month: lunar.Month, first_day: time.Date, source: Label? }
+pub type Action = announced(Announcement)
+pub data Entry { entered_on: time.Date, action: Action }
+
+pub type Book { pub readonly history: List<Entry> = [], pub readonly announced: Calendar }
+  // No start gets into the calendar without an announcement in the history.
+  claim every start in @announced.starts {
+    any entry in @history { announces(entry, start) }
+  }
+
+  // The history is only ever added to.
+  claim every method {
+    @history.size >= old @history.size and @history[..old @history.size] == old @history
+  }
+
+spec fn announces(entry: Entry, start: Start) -> Bool {
+  match entry.action {
+    :announced(announcement) => announcement.start() == start
+  }
+}
+
+pub fn Announcement.start(self) -> Start {
+  Start { month: @month.number, day: @first_day.day_number() }
+}
+
+pub type Refusal =
+  | impossible_start(calendar.Conflict)
+  | already_announced(month: lunar.Month, first_day: civil.Day)
+
+pub Refusal is Shown {
+  fn text(self) -> Text {
+    match self {
+      :impossible_start(conflict) => "{conflict}"
+      :already_announced(month, first_day) =>
+        "{month} is already announced to start on {civil.day_text(first_day)}"
+    }
+  }
+}
+
+pub fn Book.new() -> Book { Book { announced: Calendar() } }
+
+// Repeating an announcement changes nothing, so a command that was cut off can be run again.
+pub fn Book.announce(edit self, announcement: Announcement, entered_on: time.Date) {
+  spec start = announcement.start()
+  claim succeeds == (old @announced).allows(start.month, start.day)
+  claim if succeeds { @announced.starts.has(start) } else { identical(self, old self) }
+  claim (old @announced).leads_to(@announced)
+
+  if @announced.recorded_start(announcement.month.number) is some(first_day) {
+    if first_day == announcement.first_day.day_number() { return }
+    fail Refusal.already_announced(announcement.month, first_day)
+  }
+
+  @announced.record(announcement.start()) catch conflict { fail Refusal.impossible_start(conflict) }
+  @history.push(Entry { entered_on, action: :announced(announcement) })
+}
+
+// The file holds only what was entered. The calendar is worked out again each time it's read.
+data Saved { history: List<Entry> }
+Saved is Json { is_saved = true }
+
+pub data Damaged { reason: Text }
+
+pub fn Book.encode(self) -> Text { json.pretty(json.encode(Saved { history: @history })) + "\n" }
+
+pub fn decode(contents: [u8]) -> Book {
+  saved = json.decode_saved<Saved>(contents) catch e { fail Damaged { reason: "{e}" } }
+  var book = Book()
+  for index, entry in saved.history {
+    match entry.action {
+      :announced(announcement) => book.announce(announcement, entry.entered_on) catch refusal {
+        fail Damaged { reason: "entry {index + 1}: {refusal}" }
+      }
+    }
+
+    if book.history.size == index { fail Damaged { reason: "entry {index + 1} is a repeat" } }
+  }
+
+  book
+}

@@ -1,0 +1,22 @@
+// Keeps the book in one file.
+import io
+import ./book { Book }
+
+pub fn load(path: Path) -> Book { book.decode(io.read(path)) }
+
+pub data Change { before: Book, after: Book, is_new_book: Bool }
+
+// Every command that saves goes through here. Runs take turns, and the file is replaced whole.
+pub fn change<E>(path: Path, apply: readonly fn(edit Book) fails E) -> Change {
+  var made: Change? = none
+  io.update(path, contents => {
+    before = if contents is some(saved) { book.decode(saved) } else { Book() }
+    var after = copy before
+    apply(edit after)
+    encoded = after.encode()
+    made = Change { before, after, is_new_book: contents is none }
+    encoded.into_bytes()
+  })
+
+  made else panic("an update that succeeds has called its closure")
+}
