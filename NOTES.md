@@ -27,3 +27,8 @@
 7. Nothing that I've recorded is lost or rewritten, even by a crash or by two runs at once.
 
 ## Other rules
+- Preparation is counted back from the earliest date of an event's range.
+- An event is known by its name, date and time together. Changing any of them removes one event and
+  adds another, and a sheet that lists the same one twice is refused.
+- A sheet's headings may be in any order and either case. Other columns and empty rows are ignored.
+- A book that can't be read is reported, and never saved over.

@@ -3,6 +3,7 @@ import json { Json }
 import time
 import ./calendar { Calendar, Start }
 import ./civil
+import ./events { Events }
 import ./label { Label }
 import ./lunar
 
@@ -10,7 +11,11 @@ pub data Announcement { month: lunar.Month, first_day: time.Date, source: Label?
 pub type Action = announced(Announcement)
 pub data Entry { entered_on: time.Date, action: Action }
 
-pub type Book { pub readonly history: List<Entry> = [], pub readonly announced: Calendar }
+pub type Book {
+  pub readonly history: List<Entry> = [],
+  pub readonly announced: Calendar,
+  pub events: Events = Map(),
+}
   // No start gets into the calendar without an announcement in the history.
   claim every start in @announced.starts {
     any entry in @history { announces(entry, start) }
@@ -64,16 +69,20 @@ pub fn Book.announce(edit self, announcement: Announcement, entered_on: time.Dat
 }
 
 // The file holds only what was entered. The calendar is worked out again each time it's read.
-data Saved { history: List<Entry> }
+data Saved { history: List<Entry>, events: List<events.Row> }
 Saved is Json { is_saved = true }
 
 pub data Damaged { reason: Text }
 
-pub fn Book.encode(self) -> Text { json.pretty(json.encode(Saved { history: @history })) + "\n" }
+pub fn Book.encode(self) -> Text {
+  saved = Saved { history: @history, events: events.to_rows(@events) }
+  json.pretty(json.encode(saved)) + "\n"
+}
 
 pub fn decode(contents: [u8]) -> Book {
   saved = json.decode_saved<Saved>(contents) catch e { fail Damaged { reason: "{e}" } }
   var book = Book()
+  book.events = events.from_rows(saved.events) catch e { fail Damaged { reason: e.reason } }
   for index, entry in saved.history {
     match entry.action {
       :announced(announcement) => book.announce(announcement, entry.entered_on) catch refusal {

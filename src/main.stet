@@ -4,9 +4,11 @@ import io
 import system
 import time
 import ./book { Announcement, Book }
+import ./events
 import ./label { Label }
 import ./lunar
 import ./report
+import ./sheet
 import ./storage
 
 // Keeps a lunar calendar from a committee's announcements.
@@ -16,8 +18,10 @@ data Options {
 }
 
 type Command =
+  | events(file: cli.File)  // replace the events with those in a CSV file
   | announce(month: lunar.Month, first_day: time.Date, Announce)  // record an official decision
-  | history                                                       // list all that was recorded
+  | status  // print every notice
+  | history  // list all that was recorded
 
 data Announce {
   source: Label?,  // who announced it, or where
@@ -33,10 +37,15 @@ fn run(options: Options) -> Text {
   path: Path = options.book?.path() else "crescent.json"
   now = date_in_malaysia()
   match options.command {
+    :events(file) => {
+      listed = events.read_sheet(io.read_text(file.path()))
+      describe(storage.change(path, (edit book) => book.events = listed))
+    }
     :announce(month, first_day, announce) => {
       announcement = Announcement { month, first_day, source: announce.source }
       describe(storage.change(path, (edit book) => book.announce(announcement, now)))
     }
+    :status => report.status(storage.load(path))
     :history => report.history(storage.load(path))
   }
 }
@@ -54,6 +63,7 @@ fn main() -> u8 {
   output = run(options) catch e {
     return match e {
       book.Refusal(refusal) => complain(1, "{refusal}")
+      sheet.Mistake(mistake) => complain(1, "the sheet has a mistake: {mistake.reason}")
       book.Damaged(damaged) => complain(2, "the book is damaged: {damaged.reason}")
       io.Error(reason) => complain(2, reason.unquoted())
     }

@@ -4,9 +4,16 @@ import server/scenarios {
   write_file,
 }
 
+const events_sheet = """
+  name,date,time,preparation_days
+  Open house,1 Syawal 1448,daytime,30
+  First tarawih,1 Ramadan 1448,evening,7
+  Khatam,30 Ramadan 1448,daytime,0
+  """
+
 // It's noon in Malaysia on 2027-01-09, the first day of Syaaban 1448.
 fn with_tool(scene: fn()) {
-  scenarios.run(main, autostart: false, () => {
+  scenarios.run(main, autostart: false, files: [("events.csv", events_sheet)], () => {
     set_clock("2027-01-09T12:00:00+08:00")
     scene()
   })
@@ -88,13 +95,46 @@ test "a damaged book is never saved over" with scenarios {
   })
 }
 
+test "status gives each event's dates, in order" with scenarios {
+  with_tool(() => {
+    _ = output_of("events events.csv")
+    expect output_of("status").count("no dates until an announcement is recorded") == 3
+    _ = output_of("announce Syaaban-1448 2027-01-09")
+    expect output_of("status") == """
+      Notices:
+      - First tarawih (evening of 1 Ramadan 1448)
+        Not final: the evening of Sat 2027-02-06 or Sun 2027-02-07.
+        Prepare from Sat 2027-01-30.
+      - Khatam (30 Ramadan 1448)
+        Not final: Mon 2027-03-08 or Tue 2027-03-09, if the month has 30 days.
+      - Open house (1 Syawal 1448)
+        Not final: Mon 2027-03-08 to Wed 2027-03-10.
+        Prepare from Sat 2027-02-06.
+
+      """
+  })
+}
+
+test "a sheet with a mistake leaves the events as they were" with scenarios {
+  with_tool(() => {
+    _ = output_of("events events.csv")
+    write_file("bad.csv", events_sheet.replace("30 Ramadan", "31 Ramadan"))
+    expect_refusal(
+      "events bad.csv",
+      "the sheet has a mistake: date: must be a lunar date, such as 27 Rejab 1448 "
+        + "or last Ramadan 1448, on line 4",
+    )
+  })
+}
+
 table Writer  | arguments: Str {
+  new_events  | "events events.csv"
   short_month | "announce Ramadan-1448 2027-02-07"
   long_month  | "announce Ramadan-1448 2027-02-08"
   later_month | "announce Syawal-1448 2027-03-10"
 }
 
-const readers: List<Text> = ["history"]
+const readers: List<Text> = ["history", "status"]
 
 test "two commands at once act as if one ran after the other" (first: Writer, second: Writer)
     with scenarios {

@@ -1,0 +1,55 @@
+// The events to prepare for, and the sheet that lists them.
+import csv
+import ./label { Label }
+import ./lunar
+import ./outlook { Time }
+import ./sheet
+
+pub data Event { name: Label, date: lunar.Date, time: Time }
+
+// The limit is the length of the whole civil calendar, from the year 0 to 9999.
+pub type PreparationDays = Int where 0 <= it <= 3_652_424
+
+pub type Events = Map<Event, PreparationDays>
+
+// Sorts events in the order that they happen.
+pub fn Event.order(self) -> (Int, Int, Int, Text) {
+  day = match @date.day {
+    :numbered(number) => number
+    :thirtieth => 30
+    :last => 31
+  }
+
+  (@date.month.number, day, -@time.days_early, @name)
+}
+
+pub Event is Shown {
+  fn text(self) -> Text {
+    "{@name} ({if @time is :evening { "evening of " } else { "" }}{@date})"
+  }
+}
+
+// No column has a default. With one, a misspelled heading could turn an evening into a daytime.
+pub data Row { name: Label, date: lunar.Date, time: Time, preparation_days: PreparationDays }
+pub Row is csv.Csv
+
+pub fn read_sheet(text: Str) -> Events {
+  from_rows(sheet.rows<Row>(text, ["name", "date", "time", "preparation_days"]))
+}
+
+pub fn from_rows(rows: [Row]) -> Events {
+  var events = Map<Event, PreparationDays>()
+  for row in rows {
+    event = Event { name: row.name, date: row.date, time: row.time }
+    if events.has(event) { fail sheet.Mistake { reason: "{event} is listed twice" } }
+    events[event] = row.preparation_days
+  }
+
+  events
+}
+
+pub fn to_rows(events: Events) -> List<Row> {
+  events.map((event, preparation_days) => {
+    Row { name: event.name, date: event.date, time: event.time, preparation_days }
+  })
+}
