@@ -32,3 +32,6 @@
   adds another, and a sheet that lists the same one twice is refused.
 - A sheet's headings may be in any order and either case. Other columns and empty rows are ignored.
 - A book that can't be read is reported, and never saved over.
+- Repeating a recorded announcement succeeds and changes nothing, not even its source.
+- Announcements may skip months and come in any order. If those on both sides leave a month just one
+  start, it gets a notice that says so, and stays not final.

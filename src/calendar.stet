@@ -71,6 +71,24 @@ fn reach(known: Start, month: MonthNumber) -> Range {
   Range { earliest: min(all_short, all_long), latest: max(all_short, all_long) }
 }
 
+// A start is `implied` if the starts on both sides leave it one day. That doesn't make it final.
+pub type Certainty = open | implied(civil.Day) | recorded(civil.Day)
+
+pub fn Calendar.certainty(self, month: MonthNumber) -> Certainty {
+  claim (result is :recorded(_)) == any known in @starts { known.month == month }
+  claim match result {
+    :recorded(day) | :implied(day) => @start_range(month) == Range { earliest: day, latest: day }
+    :open => if @start_range(month) is some(range) { range.earliest < range.latest }
+  }
+
+  if @recorded_start(month) is some(day) { return :recorded(day) }
+  if @start_range(month) is some(range) and range.size() == 1 {
+    :implied(range.earliest)
+  } else {
+    :open
+  }
+}
+
 // A start that would give some month fewer than 29 days or more than 30.
 pub data Conflict { start: Start, allowed: Range }
 

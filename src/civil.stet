@@ -24,11 +24,27 @@ pub fn Range.overlap(self, other: Range) -> Range? {
   Range.of_ends(max(@earliest, other.earliest), min(@latest, other.latest))
 }
 
-pub Range is Shown {
-  fn text(self) -> Text {
-    if @size() == 1 { return day_text(@earliest) }
-    "{day_text(@earliest)} {if @size() == 2 { "or" } else { "to" }} {day_text(@latest)}"
+// Returns the days of this range that aren't in the other.
+pub fn Range.without(self, other: Range) -> List<Range> {
+  claim every day: Int {
+    (any part in result { part.earliest <= day <= part.latest })
+      == (@earliest <= day <= @latest and not (other.earliest <= day <= other.latest))
   }
+
+  var parts = List<Range>()
+  if Range.of_ends(@earliest, min(@latest, other.earliest - 1)) is some(part) { parts.push(part) }
+  if Range.of_ends(max(@earliest, other.latest + 1), @latest) is some(part) { parts.push(part) }
+  parts
+}
+
+pub Range is Shown {
+  fn text(self) -> Text { @joined_by("or") }
+}
+
+// `word` goes between the dates if there are just two.
+pub fn Range.joined_by(self, word: Str) -> Text {
+  if @size() == 1 { return day_text(@earliest) }
+  "{day_text(@earliest)} {if @size() == 2 { word } else { "to" }} {day_text(@latest)}"
 }
 
 const weekdays: [Str; 7] = ["Mon", "Tue", "Wed", "Thu", "Fri", "Sat", "Sun"]

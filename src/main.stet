@@ -51,7 +51,8 @@ fn run(options: Options) -> Text {
 }
 
 fn describe(change: storage.Change) -> Text {
-  if change.is_new_book { "Started a new book.\n" } else { "" }
+  opening = if change.is_new_book { "Started a new book.\n\n" } else { "" }
+  opening + report.changes(change.before, change.after)
 }
 
 fn complain(exit_code: u8, message: Str) -> u8 {

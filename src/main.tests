@@ -127,6 +127,68 @@ test "a sheet with a mistake leaves the events as they were" with scenarios {
   })
 }
 
+test "an announcement prints the notices that it changes, once" with scenarios {
+  with_tool(() => {
+    _ = output_of("events events.csv")
+    _ = output_of("announce Syaaban-1448 2027-01-09")
+    _ = output_of("announce Ramadan-1448 2027-02-08")
+    expect output_of("announce Syawal-1448 2027-03-09") == """
+      Changed notices:
+      - Start of Syawal 1448
+        Final: Tue 2027-03-09, beginning at sunset on Mon 2027-03-08.
+      - Khatam (30 Ramadan 1448)
+        Final: not held, as the month has 29 days.
+        Release Tue 2027-03-09.
+      - Open house (1 Syawal 1448)
+        Final: Tue 2027-03-09.
+        Prepare from Sun 2027-02-07.
+        Release Wed 2027-03-10.
+
+      """
+    expect output_of("announce Syawal-1448 2027-03-09") == "Changed notices: none.\n"
+  })
+}
+
+test "a start that only arithmetic settles gets a notice, but isn't final" with scenarios {
+  with_tool(() => {
+    _ = output_of("events events.csv")
+    _ = output_of("announce Syaaban-1448 2027-01-09")
+    output = output_of("announce Syawal-1448 2027-03-10")
+    expect output.contains(
+      "- Start of Ramadan 1448\n"
+        + "  Not final: not announced, but no date other than Mon 2027-02-08 is possible.\n"
+    )
+    expect output.contains(
+      "(evening of 1 Ramadan 1448)\n  Not final: the evening of Sun 2027-02-07.\n"
+    )
+    expect output.contains("Release Mon 2027-03-08 and Tue 2027-03-09.")
+    expect output_of("announce Ramadan-1448 2027-02-08")
+      .contains("Final: the evening of Sun 2027-02-07.\n")
+  })
+}
+
+test "a new sheet prints only what differs from the old one" with scenarios {
+  with_tool(() => {
+    _ = output_of("announce Syaaban-1448 2027-01-09")
+    _ = output_of("events events.csv")
+    write_file(
+      "events.csv",
+      events_sheet.replace("daytime,30", "daytime,2").replace("30 Ram", "last Ram"),
+    )
+    expect output_of("events events.csv") == """
+      Changed notices:
+      - Khatam (30 Ramadan 1448)
+        Removed from the events.
+      - Khatam (last Ramadan 1448)
+        Not final: Sun 2027-03-07 to Tue 2027-03-09.
+      - Open house (1 Syawal 1448)
+        Not final: Mon 2027-03-08 to Wed 2027-03-10.
+        Prepare from Sat 2027-03-06.
+
+      """
+  })
+}
+
 table Writer  | arguments: Str {
   new_events  | "events events.csv"
   short_month | "announce Ramadan-1448 2027-02-07"

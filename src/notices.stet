@@ -1,8 +1,9 @@
 // What can be said of each event, and how a change to the book alters that.
 import ./book { Book }
-import ./civil
+import ./civil { Range }
 import ./events { Event, PreparationDays }
-import ./outlook { Outlook }
+import ./lunar { MonthNumber }
+import ./outlook { Dates, Outlook }
 
 pub data Notice { outlook: Outlook, preparation_days: PreparationDays }
 
@@ -31,4 +32,54 @@ pub fn Notice.prepare_from(self) -> civil.Day? {
 pub fn all(book: Book) -> List<(Event, Notice)> {
   in_order = book.events.keys().sorted_by(event => event.order())
   in_order.map(event => (event, of_event(book, event) else panic("the book lists its own events")))
+}
+
+// Returns the events that were added or removed, or whose notices differ, in the order they happen.
+pub fn changed_events(before: Book, after: Book) -> List<Event> {
+  claim every event: Event {
+    result.has(event) == (of_event(before, event) != of_event(after, event))
+  }
+
+  var changed =
+    after.events.keys().filter(event => of_event(before, event) != of_event(after, event))
+  changed.append(before.events.keys().filter(event => not after.events.has(event)))
+  changed.sort_by(event => event.order())
+  changed
+}
+
+// Returns the months whose starts have become certain or final, or have stopped being so.
+pub fn changed_months(before: Book, after: Book) -> List<MonthNumber> {
+  claim every month: MonthNumber {
+    result.has(month) == (before.announced.certainty(month) != after.announced.certainty(month))
+  }
+
+  // No month outside the announced ones can be certain.
+  announced = (before.announced.starts + after.announced.starts).map(start => start.month)
+  first = announced.min() else return []
+  last = announced.max() else return []
+
+  var changed = List<MonthNumber>()
+  for month in first..last + 1 {
+    if before.announced.certainty(month) != after.announced.certainty(month) { changed.push(month) }
+  }
+
+  changed
+}
+
+// Returns the dates that were held for an event, and that it can no longer fall on.
+pub fn released_dates(was: Dates, now: Dates) -> List<Range> {
+  // She's never told to release a date that she may still need.
+  claim if now is :unknown { result.is_empty() }
+  claim if now.range() is some(needed) {
+    every part in result {
+      part.latest < needed.earliest or needed.latest < part.earliest
+    }
+  }
+
+  held = was.range() else return []
+  match now {
+    :within(needed) | :only_if_long(needed) => held.without(needed)
+    :not_held => [held]
+    :unknown => []
+  }
 }

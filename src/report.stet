@@ -1,17 +1,49 @@
 // The text that the commands print.
 import unicode
 import ./book { Book }
-import ./civil { day_text }
+import ./calendar { Certainty }
+import ./civil { Range, day_text }
 import ./events { Event }
+import ./lunar { MonthNumber }
 import ./notices { Notice }
 
 pub fn status(book: Book) -> Text {
   section("Notices", notices.all(book).map(((event, notice)) => event_notice(event, notice)))
 }
 
+pub fn changes(before: Book, after: Book) -> Text {
+  months = notices.changed_months(before, after)
+    .map(month => month_notice(month, after.announced.certainty(month)))
+  events = notices.changed_events(before, after).map(
+    event => changed_notice(event, notices.of_event(before, event), notices.of_event(after, event))
+  )
+  section("Changed notices", months + events)
+}
+
 fn section(title: Str, items: [Text]) -> Text {
   if items.is_empty() { return "{title}: none.\n" }
   "{title}:\n" + items.map(item => "- {item}\n").join("")
+}
+
+fn month_notice(month: MonthNumber, certainty: Certainty) -> Text {
+  "Start of {lunar.month_name(month)}\n  " + match certainty {
+    :recorded(day) => "Final: {day_text(day)}, beginning at sunset on {day_text(day - 1)}."
+    :implied(day) => "Not final: not announced, but no date other than {day_text(day)} is possible."
+    :open => "Not final: no longer certain."
+  }
+}
+
+fn changed_notice(event: Event, before: Notice?, after: Notice?) -> Text {
+  now = after else return "{event}\n  Removed from the events."
+  var text = event_notice(event, now)
+  was = before else return text
+  released = notices.released_dates(was.outlook.dates, now.outlook.dates)
+  if not released.is_empty() { text.add("\n  Release {ranges_text(released)}.") }
+  text
+}
+
+fn ranges_text(ranges: [Range]) -> Text {
+  ranges.map(range => range.joined_by("and")).join(", and ")
 }
 
 fn event_notice(event: Event, notice: Notice) -> Text {
