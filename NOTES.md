@@ -35,3 +35,9 @@
 - Repeating a recorded announcement succeeds and changes nothing, not even its source.
 - Announcements may skip months and come in any order. If those on both sides leave a month just one
   start, it gets a notice that says so, and stays not final.
+- Today is the date in Malaysia (UTC+8), wherever the program runs. `--today` changes what's
+  reported, but never the date that an entry is stamped with.
+- The next observation is that of the first unannounced month whose evening may be today or later.
+  Months whose evenings have passed since the last decision are named below it.
+- A booking is listed, with its whole range, until its latest date has passed. So is a preparation,
+  from the day that it's due.

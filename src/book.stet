@@ -3,9 +3,10 @@ import json { Json }
 import time
 import ./calendar { Calendar, Start }
 import ./civil
-import ./events { Events }
+import ./events { Event, Events }
 import ./label { Label }
 import ./lunar
+import ./outlook { Dates }
 
 pub data Announcement { month: lunar.Month, first_day: time.Date, source: Label? }
 pub type Action = announced(Announcement)
@@ -51,6 +52,14 @@ pub Refusal is Shown {
 }
 
 pub fn Book.new() -> Book { Book { announced: Calendar() } }
+
+pub fn Book.events_in_order(self) -> List<Event> {
+  @events.keys().sorted_by(event => event.order())
+}
+
+pub fn Book.dates_of(self, event: Event) -> Dates {
+  outlook.of(@announced, event.date, event.time).dates
+}
 
 // Repeating an announcement changes nothing, so a command that was cut off can be run again.
 pub fn Book.announce(edit self, announcement: Announcement, entered_on: time.Date) {

@@ -2,9 +2,11 @@
 
 // Counts months without a break from one year to the next. It reaches one past each end of the
 // months that can be named, so that each of those has two neighbors.
-pub type MonthNumber = Int where 11 <= it <= 120_000
+pub type MonthNumber = Int where first_month - 1 <= it <= last_month + 1
 
-type NamedMonthNumber = Int where 12 <= it <= 119_999  // the years 1 to 9999
+pub const first_month = 12      // Muharam of the year 1
+pub const last_month = 119_999  // Zulhijah 9999
+pub type NamedMonthNumber = Int where first_month <= it <= last_month
 
 pub data Month { number: NamedMonthNumber }
 

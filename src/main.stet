@@ -4,6 +4,7 @@ import io
 import system
 import time
 import ./book { Announcement, Book }
+import ./civil
 import ./events
 import ./label { Label }
 import ./lunar
@@ -13,21 +14,25 @@ import ./storage
 
 // Keeps a lunar calendar from a committee's announcements.
 data Options {
-  book: cli.File?,  // where everything is kept, crescent.json by default
+  book: cli.File?,    // where everything is kept, crescent.json by default
+  today: time.Date?,  // report as of this date, and not today's in Malaysia
   command: Command,
 }
 
 type Command =
   | events(file: cli.File)  // replace the events with those in a CSV file
   | announce(month: lunar.Month, first_day: time.Date, Announce)  // record an official decision
-  | status  // print every notice
+  | status  // print every notice, and what is outstanding
   | history  // list all that was recorded
 
 data Announce {
   source: Label?,  // who announced it, or where
 }
 
-Options is cli.Cli { book as "--book FILE", command as "COMMAND" }
+Options is cli.Cli {
+  book as "--book FILE", today as "--today DATE", command as "COMMAND"
+}
+
 Announce is cli.Cli { source as "--source TEXT" }
 
 // The committee's date, wherever this runs. Malaysia has one zone and no summer time.
@@ -36,23 +41,28 @@ fn date_in_malaysia() -> time.Date { time.date(Clock.now() + 8h) }
 fn run(options: Options) -> Text {
   path: Path = options.book?.path() else "crescent.json"
   now = date_in_malaysia()
+  today = (options.today else now).day_number()
   match options.command {
     :events(file) => {
       listed = events.read_sheet(io.read_text(file.path()))
-      describe(storage.change(path, (edit book) => book.events = listed))
+      describe(storage.change(path, (edit book) => book.events = listed), today)
     }
     :announce(month, first_day, announce) => {
       announcement = Announcement { month, first_day, source: announce.source }
-      describe(storage.change(path, (edit book) => book.announce(announcement, now)))
+      describe(storage.change(path, (edit book) => book.announce(announcement, now)), today)
     }
-    :status => report.status(storage.load(path))
+    :status => {
+      book = storage.load(path)
+      "{report.all_notices(book)}\n{report.outstanding(book, today)}"
+    }
     :history => report.history(storage.load(path))
   }
 }
 
-fn describe(change: storage.Change) -> Text {
+fn describe(change: storage.Change, today: civil.Day) -> Text {
   opening = if change.is_new_book { "Started a new book.\n\n" } else { "" }
-  opening + report.changes(change.before, change.after)
+  notices = report.changed_notices(change.before, change.after)
+  "{opening}{notices}\n{report.outstanding(change.after, today)}"
 }
 
 fn complain(exit_code: u8, message: Str) -> u8 {

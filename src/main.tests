@@ -111,6 +111,18 @@ test "status gives each event's dates, in order" with scenarios {
         Not final: Mon 2027-03-08 to Wed 2027-03-10.
         Prepare from Sat 2027-02-06.
 
+      Next observation: the evening of Sat 2027-02-06, for Ramadan 1448.
+
+      Preparations due: none.
+
+      Bookings that must hold two or more dates:
+      - First tarawih (evening of 1 Ramadan 1448)
+        Hold 2 evenings: Sat 2027-02-06 and Sun 2027-02-07.
+      - Khatam (30 Ramadan 1448)
+        Hold 2 days: Mon 2027-03-08 and Tue 2027-03-09.
+      - Open house (1 Syawal 1448)
+        Hold 3 days: Mon 2027-03-08 to Wed 2027-03-10.
+
       """
   })
 }
@@ -132,6 +144,17 @@ test "an announcement prints the notices that it changes, once" with scenarios {
     _ = output_of("events events.csv")
     _ = output_of("announce Syaaban-1448 2027-01-09")
     _ = output_of("announce Ramadan-1448 2027-02-08")
+    set_clock("2027-03-08T20:00:00+08:00")
+    outstanding = """
+      Next observation: the evening of Tue 2027-04-06, for Zulkaedah 1448.
+
+      Preparations due:
+      - Open house (1 Syawal 1448)
+
+      Bookings that must hold two or more dates: none.
+
+      """
+
     expect output_of("announce Syawal-1448 2027-03-09") == """
       Changed notices:
       - Start of Syawal 1448
@@ -144,8 +167,9 @@ test "an announcement prints the notices that it changes, once" with scenarios {
         Prepare from Sun 2027-02-07.
         Release Wed 2027-03-10.
 
+      {outstanding}
       """
-    expect output_of("announce Syawal-1448 2027-03-09") == "Changed notices: none.\n"
+    expect output_of("announce Syawal-1448 2027-03-09") == "Changed notices: none.\n\n{outstanding}"
   })
 }
 
@@ -185,7 +209,57 @@ test "a new sheet prints only what differs from the old one" with scenarios {
         Not final: Mon 2027-03-08 to Wed 2027-03-10.
         Prepare from Sat 2027-03-06.
 
+      Next observation: the evening of Sat 2027-02-06, for Ramadan 1448.
+
+      Preparations due: none.
+
+      Bookings that must hold two or more dates:
+      - First tarawih (evening of 1 Ramadan 1448)
+        Hold 2 evenings: Sat 2027-02-06 and Sun 2027-02-07.
+      - Khatam (last Ramadan 1448)
+        Hold 3 days: Sun 2027-03-07 to Tue 2027-03-09.
+      - Open house (1 Syawal 1448)
+        Hold 3 days: Mon 2027-03-08 to Wed 2027-03-10.
+
       """
+  })
+}
+
+test "an observation that passes with no decision is pointed out" with scenarios {
+  with_tool(() => {
+    _ = output_of("announce Syaaban-1448 2027-01-09")
+    expect output_of("status --today 2027-02-06").contains("Sat 2027-02-06, for Ramadan 1448.\n\n")
+    expect output_of("status --today 2027-02-07").contains(
+      "Next observation: the evening of Sun 2027-03-07 or Mon 2027-03-08, for Syawal 1448.\n"
+        + "No decision is recorded yet for Ramadan 1448.\n"
+    )
+    expect output_of("status --today 2027-03-09").contains("yet for Ramadan 1448 to Syawal 1448.\n")
+  })
+}
+
+test "a start that's announced ahead doesn't hide an earlier observation" with scenarios {
+  with_tool(() => {
+    expect output_of("announce Syawal-1448 2027-03-10")
+      .contains("the evening of Thu 2027-01-07 to Sun 2027-01-10, for Syaaban 1448.\n\n")
+    expect output_of("status --today 2027-01-11")
+      .contains("the evening of Sat 2027-02-06 to Mon 2027-02-08, for Ramadan 1448.\n\n")
+  })
+}
+
+test "a preparation and a booking are listed until the event's latest date" with scenarios {
+  with_tool(() => {
+    _ = output_of("events events.csv")
+    _ = output_of("announce Syaaban-1448 2027-01-09")
+    (today, is_due, is_held) = each(
+      ("2027-01-29", false, true),
+      ("2027-01-30", true, true),
+      ("2027-02-07", true, true),
+      ("2027-02-08", false, false),
+    )
+
+    output = output_of("status --today {today}")
+    expect output.contains("Preparations due:\n- First tarawih") == is_due
+    expect output.contains("two or more dates:\n- First tarawih") == is_held
   })
 }
 

@@ -30,8 +30,9 @@ pub fn Notice.prepare_from(self) -> civil.Day? {
 
 // Returns every event's notice, in the order that the events happen.
 pub fn all(book: Book) -> List<(Event, Notice)> {
-  in_order = book.events.keys().sorted_by(event => event.order())
-  in_order.map(event => (event, of_event(book, event) else panic("the book lists its own events")))
+  book.events_in_order().map(event => {
+    (event, of_event(book, event) else panic("the book lists its own events"))
+  })
 }
 
 // Returns the events that were added or removed, or whose notices differ, in the order they happen.

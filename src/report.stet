@@ -1,23 +1,60 @@
 // The text that the commands print.
 import unicode
+import ./agenda
 import ./book { Book }
 import ./calendar { Certainty }
 import ./civil { Range, day_text }
 import ./events { Event }
 import ./lunar { MonthNumber }
 import ./notices { Notice }
+import ./outlook { Dates }
 
-pub fn status(book: Book) -> Text {
+pub fn all_notices(book: Book) -> Text {
   section("Notices", notices.all(book).map(((event, notice)) => event_notice(event, notice)))
 }
 
-pub fn changes(before: Book, after: Book) -> Text {
+pub fn changed_notices(before: Book, after: Book) -> Text {
   months = notices.changed_months(before, after)
     .map(month => month_notice(month, after.announced.certainty(month)))
   events = notices.changed_events(before, after).map(
     event => changed_notice(event, notices.of_event(before, event), notices.of_event(after, event))
   )
   section("Changed notices", months + events)
+}
+
+// The part that ends both the status and the report of a change.
+pub fn outstanding(book: Book, today: civil.Day) -> Text {
+  if book.announced.starts.is_empty() {
+    return "No announcement is recorded, so no date can be worked out yet.\n"
+  }
+
+  preparations = agenda.due_preparations(book, today).map(event => "{event}")
+  bookings = agenda.open_bookings(book, today).map(event => booking(event, book.dates_of(event)))
+  [
+    observation(book, today),
+    section("Preparations due", preparations),
+    section("Bookings that must hold two or more dates", bookings),
+  ].join("\n")
+}
+
+fn observation(book: Book, today: civil.Day) -> Text {
+  next = agenda.next_observation(book.announced, today)
+    else return "Next observation: none before the end of the lunar year 9999.\n"
+
+  var text =
+    "Next observation: the evening of {next.evenings}, for {lunar.month_name(next.month)}.\n"
+  if agenda.overdue_months(book.announced, next) is some((first, last)) {
+    through = if first < last { " to {lunar.month_name(last)}" } else { "" }
+    text.add("No decision is recorded yet for {lunar.month_name(first)}{through}.\n")
+  }
+
+  text
+}
+
+fn booking(event: Event, dates: Dates) -> Text {
+  range = dates.range() else panic("an open booking has dates")
+  unit = if event.time is :evening { "evenings" } else { "days" }
+  "{event}\n  Hold {range.size()} {unit}: {range.joined_by("and")}."
 }
 
 fn section(title: Str, items: [Text]) -> Text {

@@ -1,0 +1,81 @@
+// What the secretary has to attend to, as of a given day.
+import ./book { Book }
+import ./calendar { Calendar }
+import ./civil { Range }
+import ./events { Event }
+import ./lunar { MonthNumber }
+import ./notices
+
+// The crescent of `month` is looked for at the sunset that ends the 29th of the month before.
+pub data Observation { month: MonthNumber, evenings: Range }
+
+fn observation_evenings(announced: Calendar, month: lunar.NamedMonthNumber) -> Range? {
+  claim (result is none) == announced.starts.is_empty()
+  claim if result is some(evenings) {
+    every day: Int {
+      (evenings.earliest <= day <= evenings.latest) == announced.allows(month - 1, day - 28)
+    }
+  }
+
+  (try announced.start_range(month - 1)).shifted(28)
+}
+
+spec fn is_yet_to_observe(announced: Calendar, month: lunar.NamedMonthNumber, today: Int) -> Bool {
+  announced.recorded_start(month) is none
+    and observation_evenings(announced, month) is some(evenings)
+    and evenings.latest >= today
+}
+
+// Finds the first unannounced month whose evening may be today or later.
+pub fn next_observation(announced: Calendar, today: civil.Day) -> Observation? {
+  claim if result is some(next) {
+    lunar.first_month <= next.month <= lunar.last_month
+      and is_yet_to_observe(announced, next.month, today)
+      and observation_evenings(announced, next.month) == next.evenings
+  }
+
+  claim every month: lunar.NamedMonthNumber {
+    if is_yet_to_observe(announced, month, today) { result is some(next) and next.month <= month }
+  }
+
+  for month in lunar.first_month..lunar.last_month + 1 {
+    evenings = try observation_evenings(announced, month)
+    if evenings.latest >= today and announced.recorded_start(month) is none {
+      return Observation { month, evenings }
+    }
+  }
+
+  none
+}
+
+// Returns the first and last of the months whose evenings have passed since the last decision.
+pub fn overdue_months(announced: Calendar, next: Observation) -> (MonthNumber, MonthNumber)? {
+  decided = try announced.starts.last_where(start => start.month < next.month)
+  if decided.month + 1 < next.month { (decided.month + 1, next.month - 1) } else { none }
+}
+
+// Returns the coming events that have to hold two or more dates, in the order that they happen.
+pub fn open_bookings(book: Book, today: civil.Day) -> List<Event> {
+  claim every event: Event {
+    result.has(event)
+      == (notices.of_event(book, event) is some(notice)
+        and notice.outlook.dates.range() is some(range)
+        and range.earliest < range.latest
+        and today <= range.latest)
+  }
+
+  book.events_in_order().filter(event => {
+    book.dates_of(event).range() is some(range) and range.size() >= 2 and today <= range.latest
+  })
+}
+
+// Returns the coming events whose preparation should have begun.
+pub fn due_preparations(book: Book, today: civil.Day) -> List<Event> {
+  book.events_in_order().filter(event => {
+    notices.of_event(book, event) is some(notice)
+      and notice.preparation_days > 0
+      and notice.prepare_from() is some(from)
+      and notice.outlook.dates.range() is some(range)
+      and from <= today <= range.latest
+  })
+}
