@@ -41,3 +41,5 @@
   Months whose evenings have passed since the last decision are named below it.
 - A booking is listed, with its whole range, until its latest date has passed. So is a preparation,
   from the day that it's due.
+- A projection may leave months out, but is refused if it lists one twice or needs a month of other
+  than 29 or 30 days. It may disagree with the announcements, and notices then say so.

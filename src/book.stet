@@ -7,6 +7,7 @@ import ./events { Event, Events }
 import ./label { Label }
 import ./lunar
 import ./outlook { Dates }
+import ./projection { Projection }
 
 pub data Announcement { month: lunar.Month, first_day: time.Date, source: Label? }
 pub type Action = announced(Announcement)
@@ -16,6 +17,7 @@ pub type Book {
   pub readonly history: List<Entry> = [],
   pub readonly announced: Calendar,
   pub events: Events = Map(),
+  pub projection: Projection,
 }
   // No start gets into the calendar without an announcement in the history.
   claim every start in @announced.starts {
@@ -51,7 +53,7 @@ pub Refusal is Shown {
   }
 }
 
-pub fn Book.new() -> Book { Book { announced: Calendar() } }
+pub fn Book.new() -> Book { Book { announced: Calendar(), projection: Projection() } }
 
 pub fn Book.events_in_order(self) -> List<Event> {
   @events.keys().sorted_by(event => event.order())
@@ -78,13 +80,18 @@ pub fn Book.announce(edit self, announcement: Announcement, entered_on: time.Dat
 }
 
 // The file holds only what was entered. The calendar is worked out again each time it's read.
-data Saved { history: List<Entry>, events: List<events.Row> }
+data Saved { history: List<Entry>, events: List<events.Row>, projection: List<projection.Row> }
 Saved is Json { is_saved = true }
 
 pub data Damaged { reason: Text }
 
 pub fn Book.encode(self) -> Text {
-  saved = Saved { history: @history, events: events.to_rows(@events) }
+  saved = Saved {
+    history: @history,
+    events: events.to_rows(@events),
+    projection: @projection.to_rows(),
+  }
+
   json.pretty(json.encode(saved)) + "\n"
 }
 
@@ -92,6 +99,10 @@ pub fn decode(contents: [u8]) -> Book {
   saved = json.decode_saved<Saved>(contents) catch e { fail Damaged { reason: "{e}" } }
   var book = Book()
   book.events = events.from_rows(saved.events) catch e { fail Damaged { reason: e.reason } }
+  book.projection = projection.from_rows(saved.projection) catch e {
+    fail Damaged { reason: e.reason }
+  }
+
   for index, entry in saved.history {
     match entry.action {
       :announced(announcement) => book.announce(announcement, entry.entered_on) catch refusal {

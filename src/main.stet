@@ -8,6 +8,7 @@ import ./civil
 import ./events
 import ./label { Label }
 import ./lunar
+import ./projection
 import ./report
 import ./sheet
 import ./storage
@@ -20,9 +21,11 @@ data Options {
 }
 
 type Command =
+  | project(file: cli.File)  // replace the projected calendar with a CSV file's
   | events(file: cli.File)  // replace the events with those in a CSV file
   | announce(month: lunar.Month, first_day: time.Date, Announce)  // record an official decision
   | status  // print every notice, and what is outstanding
+  | months  // list the announced and projected months
   | history  // list all that was recorded
 
 data Announce {
@@ -43,6 +46,10 @@ fn run(options: Options) -> Text {
   now = date_in_malaysia()
   today = (options.today else now).day_number()
   match options.command {
+    :project(file) => {
+      projected = projection.read_sheet(io.read_text(file.path()))
+      describe(storage.change(path, (edit book) => book.projection = projected), today)
+    }
     :events(file) => {
       listed = events.read_sheet(io.read_text(file.path()))
       describe(storage.change(path, (edit book) => book.events = listed), today)
@@ -55,6 +62,7 @@ fn run(options: Options) -> Text {
       book = storage.load(path)
       "{report.all_notices(book)}\n{report.outstanding(book, today)}"
     }
+    :months => report.months(storage.load(path))
     :history => report.history(storage.load(path))
   }
 }

@@ -11,12 +11,24 @@ const events_sheet = """
   Khatam,30 Ramadan 1448,daytime,0
   """
 
+const projection_sheet = """
+  month,first_day
+  Syaaban 1448,2027-01-09
+  Ramadan 1448,2027-02-08
+  Syawal 1448,2027-03-10
+  """
+
 // It's noon in Malaysia on 2027-01-09, the first day of Syaaban 1448.
 fn with_tool(scene: fn()) {
-  scenarios.run(main, autostart: false, files: [("events.csv", events_sheet)], () => {
-    set_clock("2027-01-09T12:00:00+08:00")
-    scene()
-  })
+  scenarios.run(
+    main,
+    autostart: false,
+    files: [("events.csv", events_sheet), ("projection.csv", projection_sheet)],
+    () => {
+      set_clock("2027-01-09T12:00:00+08:00")
+      scene()
+    },
+  )
 }
 
 fn set_clock(moment: Str) {
@@ -263,14 +275,49 @@ test "a preparation and a booking are listed until the event's latest date" with
   })
 }
 
+test "a projection is shown, but settles nothing" with scenarios {
+  with_tool(() => {
+    _ = output_of("events events.csv")
+    expect output_of("project projection.csv").contains(
+      "- First tarawih (evening of 1 Ramadan 1448)\n"
+        + "  Not final: no dates until an announcement is recorded.\n"
+        + "  Projected for Sun 2027-02-07.\n"
+    )
+
+    _ = output_of("announce Syaaban-1448 2027-01-09")
+    expect output_of("months") == """
+      Month         State      First day                         Projected
+      Syaaban 1448  final      Sat 2027-01-09                    Sat 2027-01-09
+      Ramadan 1448  not final  Sun 2027-02-07 or Mon 2027-02-08  Mon 2027-02-08
+      Syawal 1448   not final  Mon 2027-03-08 to Wed 2027-03-10  Wed 2027-03-10
+
+      """
+  })
+}
+
+test "the committee may differ from the projection" with scenarios {
+  with_tool(() => {
+    _ = output_of("events events.csv")
+    _ = output_of("project projection.csv")
+    output = output_of("announce Ramadan-1448 2027-02-07")
+    expect output.contains("at sunset on Sat 2027-02-06.\n  The projection had Mon 2027-02-08.\n")
+    expect output.contains("  Final: the evening of Sat 2027-02-06.\n  Prepare")
+    expect output.contains(
+      "  Not final: Mon 2027-03-08 or Tue 2027-03-09.\n"
+        + "  Projected for Wed 2027-03-10, which is ruled out.\n"
+    )
+  })
+}
+
 table Writer  | arguments: Str {
+  projection  | "project projection.csv"
   new_events  | "events events.csv"
   short_month | "announce Ramadan-1448 2027-02-07"
   long_month  | "announce Ramadan-1448 2027-02-08"
   later_month | "announce Syawal-1448 2027-03-10"
 }
 
-const readers: List<Text> = ["history", "status"]
+const readers: List<Text> = ["history", "status", "months"]
 
 test "two commands at once act as if one ran after the other" (first: Writer, second: Writer)
     with scenarios {

@@ -5,7 +5,11 @@ import ./events { Event, PreparationDays }
 import ./lunar { MonthNumber }
 import ./outlook { Dates, Outlook }
 
-pub data Notice { outlook: Outlook, preparation_days: PreparationDays }
+pub data Notice {
+  outlook: Outlook,
+  preparation_days: PreparationDays,
+  projected: civil.Day?,  // A final notice has none, so that a new projection can't change it.
+}
 
 // Returns none if the book doesn't list the event.
 pub fn of_event(book: Book, event: Event) -> Notice? {
@@ -15,7 +19,9 @@ pub fn of_event(book: Book, event: Event) -> Notice? {
   }
 
   preparation_days = try book.events.get(event)
-  Notice { outlook: outlook.of(book.announced, event.date, event.time), preparation_days }
+  seen = outlook.of(book.announced, event.date, event.time)
+  projected = if seen.is_final { none } else { book.projection.day_of(event) }
+  Notice { outlook: seen, preparation_days, projected }
 }
 
 // Counts back from the earliest date, so that all is ready whichever date it turns out to be.

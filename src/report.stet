@@ -2,7 +2,6 @@
 import unicode
 import ./agenda
 import ./book { Book }
-import ./calendar { Certainty }
 import ./civil { Range, day_text }
 import ./events { Event }
 import ./lunar { MonthNumber }
@@ -14,8 +13,7 @@ pub fn all_notices(book: Book) -> Text {
 }
 
 pub fn changed_notices(before: Book, after: Book) -> Text {
-  months = notices.changed_months(before, after)
-    .map(month => month_notice(month, after.announced.certainty(month)))
+  months = notices.changed_months(before, after).map(month => month_notice(after, month))
   events = notices.changed_events(before, after).map(
     event => changed_notice(event, notices.of_event(before, event), notices.of_event(after, event))
   )
@@ -62,12 +60,22 @@ fn section(title: Str, items: [Text]) -> Text {
   "{title}:\n" + items.map(item => "- {item}\n").join("")
 }
 
-fn month_notice(month: MonthNumber, certainty: Certainty) -> Text {
-  "Start of {lunar.month_name(month)}\n  " + match certainty {
+fn month_notice(book: Book, month: MonthNumber) -> Text {
+  certainty = book.announced.certainty(month)
+  var text = "Start of {lunar.month_name(month)}\n  " + match certainty {
     :recorded(day) => "Final: {day_text(day)}, beginning at sunset on {day_text(day - 1)}."
     :implied(day) => "Not final: not announced, but no date other than {day_text(day)} is possible."
     :open => "Not final: no longer certain."
   }
+
+  // This also helps to catch a slip, such as the observation's date in place of the first day's.
+  if certainty is :recorded(day)
+      and book.projection.start_of(month) is some(projected)
+      and projected != day {
+    text.add("\n  The projection had {day_text(projected)}.")
+  }
+
+  text
 }
 
 fn changed_notice(event: Event, before: Notice?, after: Notice?) -> Text {
@@ -93,11 +101,43 @@ fn event_notice(event: Event, notice: Notice) -> Text {
   }
 
   var text = "{event}\n  {if notice.outlook.is_final { "Final" } else { "Not final" }}: {dates}."
+  if notice.projected is some(day) {
+    is_possible = notice.outlook.dates is :unknown
+      or (notice.outlook.dates.range() is some(range) and range.has(day))
+    text.add(
+      "\n  Projected for {day_text(day)}{if is_possible { "" } else { ", which is ruled out" }}."
+    )
+  }
+
   if notice.preparation_days > 0 and notice.prepare_from() is some(day) {
     text.add("\n  Prepare from {day_text(day)}.")
   }
 
   text
+}
+
+// Lists every month from the first that's announced or projected to the last.
+pub fn months(book: Book) -> Text {
+  listed = book.projection.months() + book.announced.starts.map(start => start.month)
+  (some(first), some(last)) =
+    (listed.min(), listed.max()) else return "No month is announced or projected.\n"
+
+  var rows: List<List<Text>> = [["Month", "State", "First day", "Projected"]]
+  for month in first..=last {
+    state = match book.announced.certainty(month) {
+      :recorded(_) => "final"
+      :implied(_) | :open => "not final"
+    }
+
+    rows.push([
+      lunar.month_name(month),
+      state,
+      book.announced.start_range(month).map(range => "{range}") else "unknown",
+      book.projection.start_of(month).map(day => day_text(day)) else "",
+    ])
+  }
+
+  unicode.format_table(rows, [])
 }
 
 pub fn history(book: Book) -> Text {

@@ -1,0 +1,55 @@
+// The calendar that was worked out in advance. It's shown as a guide, and has no part in any range.
+import csv
+import time
+import ./calendar { Calendar, Start }
+import ./civil
+import ./events { Event }
+import ./lunar { MonthNumber }
+import ./outlook
+import ./sheet
+
+// The calendar is private, so that no other module can take it for the announced one.
+pub type Projection { calendar: Calendar }
+
+pub data Row { month: lunar.Month, first_day: time.Date }
+pub Row is csv.Csv
+
+pub fn Projection.new() -> Projection { Projection { calendar: Calendar() } }
+
+pub fn read_sheet(text: Str) -> Projection {
+  from_rows(sheet.rows<Row>(text, ["month", "first_day"]))
+}
+
+pub fn from_rows(rows: [Row]) -> Projection {
+  var projected = Calendar()
+  for row in rows.sorted_by(row => row.month.number) {
+    if projected.recorded_start(row.month.number) is not none {
+      fail sheet.Mistake { reason: "{row.month} is listed twice" }
+    }
+
+    projected.record(Start { month: row.month.number, day: row.first_day.day_number() }) catch e {
+      fail sheet.Mistake { reason: "{e}" }
+    }
+  }
+
+  Projection { calendar: projected }
+}
+
+pub fn Projection.to_rows(self) -> List<Row> {
+  @calendar.starts.map(start => Row {
+    month: lunar.Month { number: start.month },
+    first_day: time.Date.from_day_number(start.day),
+  })
+}
+
+pub fn Projection.months(self) -> List<MonthNumber> { @calendar.starts.map(start => start.month) }
+
+pub fn Projection.start_of(self, month: MonthNumber) -> civil.Day? {
+  try @calendar.recorded_start(month)
+}
+
+// Returns none if the projection leaves out a month that decides the date, or has no such day.
+pub fn Projection.day_of(self, event: Event) -> civil.Day? {
+  projected = outlook.of(@calendar, event.date, event.time)
+  if projected.is_final { projected.dates.range()?.earliest } else { none }
+}
