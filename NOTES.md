@@ -43,3 +43,5 @@
   from the day that it's due.
 - A projection may leave months out, but is refused if it lists one twice or needs a month of other
   than 29 or 30 days. It may disagree with the announcements, and notices then say so.
+- The history only grows. A withdrawal is one more entry, and is refused for a month that has no
+  standing announcement.

@@ -10,7 +10,8 @@ import ./outlook { Dates }
 import ./projection { Projection }
 
 pub data Announcement { month: lunar.Month, first_day: time.Date, source: Label? }
-pub type Action = announced(Announcement)
+pub data Withdrawal { month: lunar.Month, reason: Label }
+pub type Action = announced(Announcement) | withdrawn(Withdrawal)
 pub data Entry { entered_on: time.Date, action: Action }
 
 pub type Book {
@@ -19,19 +20,21 @@ pub type Book {
   pub events: Events = Map(),
   pub projection: Projection,
 }
-  // No start gets into the calendar without an announcement in the history.
-  claim every start in @announced.starts {
-    any entry in @history { announces(entry, start) }
-  }
+  // The calendar holds the announcements that stand in the history, and nothing else.
+  claim every start: Start { @announced.starts.has(start) == stands(@history, start) }
 
   // The history is only ever added to.
   claim every method {
     @history.size >= old @history.size and @history[..old @history.size] == old @history
   }
 
-spec fn announces(entry: Entry, start: Start) -> Bool {
-  match entry.action {
-    :announced(announcement) => announcement.start() == start
+// Whether this start was announced, and hasn't been withdrawn since.
+spec fn stands(history: [Entry], start: Start) -> Bool {
+  latest = history.last() else return false
+  stood = stands(history[..history.size - 1], start)
+  match latest.action {
+    :announced(announcement) => stood or announcement.start() == start
+    :withdrawn(withdrawal) => stood and withdrawal.month.number != start.month
   }
 }
 
@@ -42,13 +45,16 @@ pub fn Announcement.start(self) -> Start {
 pub type Refusal =
   | impossible_start(calendar.Conflict)
   | already_announced(month: lunar.Month, first_day: civil.Day)
+  | not_announced(lunar.Month)
 
 pub Refusal is Shown {
   fn text(self) -> Text {
     match self {
       :impossible_start(conflict) => "{conflict}"
       :already_announced(month, first_day) =>
-        "{month} is already announced to start on {civil.day_text(first_day)}"
+        "{month} is already announced to start on {civil.day_text(first_day)}. "
+          + "If that's wrong, withdraw it first"
+      :not_announced(month) => "{month} has no announcement to withdraw"
     }
   }
 }
@@ -79,6 +85,19 @@ pub fn Book.announce(edit self, announcement: Announcement, entered_on: time.Dat
   @history.push(Entry { entered_on, action: :announced(announcement) })
 }
 
+// Takes back an announcement that was entered wrongly. It stays in the history.
+pub fn Book.withdraw(edit self, withdrawal: Withdrawal, entered_on: time.Date) {
+  claim succeeds == any start in old @announced.starts { start.month == withdrawal.month.number }
+  claim if fails { identical(self, old self) }
+
+  if @announced.recorded_start(withdrawal.month.number) is none {
+    fail Refusal.not_announced(withdrawal.month)
+  }
+
+  @announced.forget(withdrawal.month.number)
+  @history.push(Entry { entered_on, action: :withdrawn(withdrawal) })
+}
+
 // The file holds only what was entered. The calendar is worked out again each time it's read.
 data Saved { history: List<Entry>, events: List<events.Row>, projection: List<projection.Row> }
 Saved is Json { is_saved = true }
@@ -104,14 +123,16 @@ pub fn decode(contents: [u8]) -> Book {
   }
 
   for index, entry in saved.history {
-    match entry.action {
-      :announced(announcement) => book.announce(announcement, entry.entered_on) catch refusal {
-        fail Damaged { reason: "entry {index + 1}: {refusal}" }
-      }
-    }
-
+    book.replay(entry) catch refusal { fail Damaged { reason: "entry {index + 1}: {refusal}" } }
     if book.history.size == index { fail Damaged { reason: "entry {index + 1} is a repeat" } }
   }
 
   book
+}
+
+fn Book.replay(edit self, entry: Entry) {
+  match entry.action {
+    :announced(announcement) => @announce(announcement, entry.entered_on)
+    :withdrawn(withdrawal) => @withdraw(withdrawal, entry.entered_on)
+  }
 }

@@ -114,6 +114,14 @@ pub fn Calendar.record(edit self, start: Start) {
   if @recorded_start(start.month) is none { @starts.insert(@position(start.month), start) }
 }
 
+pub fn Calendar.forget(edit self, month: MonthNumber) {
+  claim every start: Start {
+    @starts.has(start) == ((old @starts).has(start) and start.month != month)
+  }
+
+  if @recorded_start(month) is not none { _ = @starts.remove(@position(month)) }
+}
+
 // Whether `later` holds every start that this calendar does.
 pub spec fn Calendar.leads_to(self, later: Calendar) -> Bool {
   every known in @starts { later.starts.has(known) }

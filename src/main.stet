@@ -3,7 +3,7 @@ import cli
 import io
 import system
 import time
-import ./book { Announcement, Book }
+import ./book { Announcement, Book, Withdrawal }
 import ./civil
 import ./events
 import ./label { Label }
@@ -24,6 +24,7 @@ type Command =
   | project(file: cli.File)  // replace the projected calendar with a CSV file's
   | events(file: cli.File)  // replace the events with those in a CSV file
   | announce(month: lunar.Month, first_day: time.Date, Announce)  // record an official decision
+  | withdraw(month: lunar.Month, Withdraw)  // take back a mistaken announcement
   | status  // print every notice, and what is outstanding
   | months  // list the announced and projected months
   | history  // list all that was recorded
@@ -32,11 +33,16 @@ data Announce {
   source: Label?,  // who announced it, or where
 }
 
+data Withdraw {
+  reason: Label,  // why, for the history
+}
+
 Options is cli.Cli {
   book as "--book FILE", today as "--today DATE", command as "COMMAND"
 }
 
 Announce is cli.Cli { source as "--source TEXT" }
+Withdraw is cli.Cli { reason as "--reason TEXT" }
 
 // The committee's date, wherever this runs. Malaysia has one zone and no summer time.
 fn date_in_malaysia() -> time.Date { time.date(Clock.now() + 8h) }
@@ -57,6 +63,10 @@ fn run(options: Options) -> Text {
     :announce(month, first_day, announce) => {
       announcement = Announcement { month, first_day, source: announce.source }
       describe(storage.change(path, (edit book) => book.announce(announcement, now)), today)
+    }
+    :withdraw(month, withdraw) => {
+      withdrawal = Withdrawal { month, reason: withdraw.reason }
+      describe(storage.change(path, (edit book) => book.withdraw(withdrawal, now)), today)
     }
     :status => {
       book = storage.load(path)

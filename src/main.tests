@@ -74,7 +74,7 @@ test "an announcement that contradicts the history is refused" with scenarios {
     )
     expect_refusal(
       "announce Syaaban-1448 2027-01-10",
-      "Syaaban 1448 is already announced to start on Sat 2027-01-09",
+      "Syaaban 1448 is already announced to start on Sat 2027-01-09. If that's wrong, withdraw it first",
     )
   })
 }
@@ -309,9 +309,51 @@ test "the committee may differ from the projection" with scenarios {
   })
 }
 
+test "a withdrawal reopens dates, and the history keeps the mistake" with scenarios {
+  with_tool(() => {
+    _ = output_of("events events.csv")
+    _ = output_of("announce Syaaban-1448 2027-01-09")
+    _ = output_of("announce Ramadan-1448 2027-02-07")
+    expect output_of("withdraw Ramadan-1448 --reason mistyped").starts_with("""
+      Changed notices:
+      - Start of Ramadan 1448
+        Not final: no longer certain.
+      - First tarawih (evening of 1 Ramadan 1448)
+        Not final: the evening of Sat 2027-02-06 or Sun 2027-02-07.
+        Prepare from Sat 2027-01-30.
+        Also hold Sun 2027-02-07.
+
+      """)
+
+    expect_refusal(
+      "withdraw Ramadan-1448 --reason again",
+      "Ramadan 1448 has no announcement to withdraw",
+    )
+    _ = output_of("announce Ramadan-1448 2027-02-08")
+    expect output_of("history") == """
+      Entered     Month         Decision               Note
+      2027-01-09  Syaaban 1448  starts Sat 2027-01-09
+      2027-01-09  Ramadan 1448  starts Sun 2027-02-07
+      2027-01-09  Ramadan 1448  withdrawn              mistyped
+      2027-01-09  Ramadan 1448  starts Mon 2027-02-08
+
+      """
+  })
+}
+
+test "withdrawing the only announcement releases no date" with scenarios {
+  with_tool(() => {
+    _ = output_of("events events.csv")
+    _ = output_of("announce Syaaban-1448 2027-01-09")
+    output = output_of("withdraw Syaaban-1448 --reason mistyped")
+    expect output.count("no dates until") == 3 and not output.contains("Release")
+  })
+}
+
 table Writer  | arguments: Str {
   projection  | "project projection.csv"
   new_events  | "events events.csv"
+  withdrawal  | "withdraw Syaaban-1448 --reason mistyped"
   short_month | "announce Ramadan-1448 2027-02-07"
   long_month  | "announce Ramadan-1448 2027-02-08"
   later_month | "announce Syawal-1448 2027-03-10"

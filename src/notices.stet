@@ -90,3 +90,6 @@ pub fn released_dates(was: Dates, now: Dates) -> List<Range> {
     :unknown => []
   }
 }
+
+// Returns the dates that a withdrawal has made possible again. That's a release run backward.
+pub fn reopened_dates(was: Dates, now: Dates) -> List<Range> { released_dates(now, was) }

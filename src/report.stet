@@ -84,6 +84,8 @@ fn changed_notice(event: Event, before: Notice?, after: Notice?) -> Text {
   was = before else return text
   released = notices.released_dates(was.outlook.dates, now.outlook.dates)
   if not released.is_empty() { text.add("\n  Release {ranges_text(released)}.") }
+  reopened = notices.reopened_dates(was.outlook.dates, now.outlook.dates)
+  if not reopened.is_empty() { text.add("\n  Also hold {ranges_text(reopened)}.") }
   text
 }
 
@@ -150,6 +152,12 @@ pub fn history(book: Book) -> Text {
         "{announcement.month}",
         "starts {day_text(announcement.first_day.day_number())}",
         announcement.source else "",
+      ]
+      :withdrawn(withdrawal) => [
+        "{entry.entered_on}",
+        "{withdrawal.month}",
+        "withdrawn",
+        withdrawal.reason,
       ]
     })
   }
