@@ -350,6 +350,54 @@ test "withdrawing the only announcement releases no date" with scenarios {
   })
 }
 
+// The model counts days by hand, and shares no code with the program.
+test "each evening ends up on its civil day, whatever the committee decides" with scenarios {
+  lengths = [each(29, 30), each(29, 30)]
+  var start = time.Date.of(2027, 12, 29) else panic("that's a date")
+  with_tool(() => {
+    var sheet = "name,date,time,preparation_days\n", expected = List<(Text, time.Date?)>()
+    for index, month in ["Zulkaedah 1449", "Zulhijah 1449"] {
+      _ = output_of("announce '{month}' {start}")
+      for day in 1..=30 {
+        sheet.add("Night,{day} {month},evening,0\n")
+        evening = if day <= lengths[index] { start.plus_days(day - 2) } else { none }
+        expected.push(("- Night (evening of {day} {month})", evening))
+      }
+
+      start = start.plus_days(lengths[index]) else panic("that's a date")
+    }
+
+    write_file("nights.csv", sheet)
+    _ = output_of("events nights.csv")
+    _ = output_of("announce Muharam-1450 {start}")
+    status = output_of("status")
+    lines = status.lines()
+    for index, (heading, evening) in expected {
+      expect lines[1 + 2 * index] == heading
+      notice = lines[2 + 2 * index]
+      match evening {
+        some(date) =>
+          expect notice.starts_with("  Final: the evening of ") and notice.ends_with(" {date}.")
+        none => expect notice == "  Final: not held, as the month has 29 days."
+      }
+    }
+  })
+}
+
+test "dates at the ends of both calendars are reported" with scenarios {
+  with_tool(() => {
+    write_file(
+      "ends.csv",
+      "name,date,time,preparation_days\nA,1 0001-01,evening,3652424\nZ,last 9999-12,daytime,1\n",
+    )
+
+    _ = output_of("events ends.csv")
+    _ = output_of("announce {each("0001-01", "9999-12")} {each("0000-01-01", "9999-12-31")}")
+    expect output_of("status --today {each("0000-01-01", "9999-12-31")}")
+      .contains("Prepare from a day before the year 0.")
+  })
+}
+
 table Writer  | arguments: Str {
   projection  | "project projection.csv"
   new_events  | "events events.csv"
@@ -367,6 +415,12 @@ test "two commands at once act as if one ran after the other" (first: Writer, se
     _ = output_of("announce Syaaban-1448 2027-01-09")
     check_concurrent(first.arguments, second.arguments, reads: readers)
   })
+}
+
+test "two commands may both try to start the book" with scenarios {
+  with_tool(
+    () => check_concurrent("announce Syaaban-1448 2027-01-09", "events events.csv", reads: readers)
+  )
 }
 
 test "whatever fails, the book is the old one or the new one" with scenarios {

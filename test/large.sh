@@ -1,0 +1,40 @@
+#!/bin/sh
+# Runs each command on a projection of every month there is, 20,000 events and a 100-year history.
+set -eu
+
+python3 - <<'PYTHON'
+import datetime, json
+
+def month(index): return f"{index // 12 + 1}-{index % 12 + 1}"
+def first_day(index): return str(datetime.date(1, 1, 1) + datetime.timedelta(index * 59 // 2))
+
+with open("projection.csv", "w") as sheet:
+    print("month,first_day", file=sheet)
+    for index in reversed(range(9999 * 12)): print(f"{month(index)},{first_day(index)}", file=sheet)
+
+with open("events.csv", "w") as sheet:
+    print("name,date,time,preparation_days", file=sheet)
+    for index in range(20000): print(f"Event {index},15 {month(index)},evening,9", file=sheet)
+
+history = [
+    {"entered_on": "2027-01-09", "action": {"announced": {"month": month(index), "first_day": first_day(index)}}}
+    for index in range(1200)
+]
+json.dump({"history": history, "events": [], "projection": []}, open("crescent.json", "w"))
+open("last_start", "w").write(first_day(9999 * 12 - 1))
+PYTHON
+
+crescent() { "$PROGRAM" --today 0001-01-01 "$@" > out; }
+
+crescent project projection.csv
+crescent events events.csv
+[ "$(grep -c '^  Final' out)" = 1200 ]
+[ "$(grep -c '^  Hold' out)" = 18800 ]
+crescent announce 9999-12 "$(cat last_start)"
+crescent status
+[ "$(grep -c '^  Not final' out)" = 18800 ]
+crescent withdraw 9999-12 --reason 'too early'
+crescent months
+[ "$(wc -l < out)" -eq 119989 ]
+crescent history
+[ "$(wc -l < out)" -eq 1203 ]
