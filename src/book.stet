@@ -75,6 +75,7 @@ pub fn Book.announce(edit self, announcement: Announcement, entered_on: time.Dat
   claim succeeds == (old @announced).allows(start.month, start.day)
   claim if succeeds { @announced.starts.has(start) } else { identical(self, old self) }
   claim (old @announced).leads_to(@announced)
+  claim every known in @announced.starts { known == start or (old @announced.starts).has(known) }
 
   if @announced.recorded_start(announcement.month.number) is some(first_day) {
     if first_day == announcement.first_day.day_number() { return }
@@ -89,6 +90,10 @@ pub fn Book.announce(edit self, announcement: Announcement, entered_on: time.Dat
 pub fn Book.withdraw(edit self, withdrawal: Withdrawal, entered_on: time.Date) {
   claim succeeds == any start in old @announced.starts { start.month == withdrawal.month.number }
   claim if fails { identical(self, old self) }
+  claim every start: Start {
+    @announced.starts.has(start)
+      == ((old @announced.starts).has(start) and start.month != withdrawal.month.number)
+  }
 
   if @announced.recorded_start(withdrawal.month.number) is none {
     fail Refusal.not_announced(withdrawal.month)
