@@ -153,6 +153,7 @@ pub proof fn truth_is_allowed(calendar: Calendar, truth: [Int], month: Int) {
   require calendar.could_become(truth), 0 <= month < truth.size
   claim calendar.allows(month, truth[month])
 
+  // The months between this one and any known start have 29 to 30 days each.
   prove every known in calendar.starts {
     can_span(month - known.month, truth[month] - known.day)
   } by {

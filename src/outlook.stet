@@ -95,7 +95,10 @@ pub proof fn outlook_comes_true(known: Calendar, truth: [Int], date: lunar.Date,
     :not_held => actual is none
   }
 
+  // The event's day depends only on where its month starts,
   calendar.truth_is_allowed(known, truth, date.month.number)
+
+  // and on where the next one does.
   calendar.truth_is_allowed(known, truth, date.month.number + 1)
 }
 
