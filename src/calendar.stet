@@ -157,6 +157,7 @@ pub proof fn truth_is_allowed(calendar: Calendar, truth: [Int], month: Int) {
   prove every known in calendar.starts {
     can_span(month - known.month, truth[month] - known.day)
   } by {
+    // Add them up, one month at a time.
     real_months_add_up(truth, min(month, known.month), max(month, known.month))
   }
 }
