@@ -24,6 +24,11 @@ pub fn Range.overlap(self, other: Range) -> Range? {
   Range.of_ends(max(@earliest, other.earliest), min(@latest, other.latest))
 }
 
+// Whether any of the ranges has this day.
+pub spec fn covers(ranges: [Range], day: Int) -> Bool {
+  any range in ranges { range.earliest <= day <= range.latest }
+}
+
 // Returns the days of this range that aren't in the other.
 pub fn Range.without(self, other: Range) -> List<Range> {
   claim every day: Int {

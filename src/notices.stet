@@ -1,5 +1,6 @@
 // What can be said of each event, and how a change to the book alters that.
 import ./book { Book }
+import ./calendar { Calendar }
 import ./civil { Range }
 import ./events { Event, PreparationDays }
 import ./lunar { MonthNumber }
@@ -75,6 +76,10 @@ pub fn changed_months(before: Book, after: Book) -> List<MonthNumber> {
 
 // Returns the dates that were held for an event, and that it can no longer fall on.
 pub fn released_dates(was: Dates, now: Dates) -> List<Range> {
+  claim every day: Int {
+    civil.covers(result, day) == (was.names(day) and not now.names(day) and now is not :unknown)
+  }
+
   // She's never told to release a date that she may still need.
   claim if now is :unknown { result.is_empty() }
   claim if now.range() is some(needed) {
@@ -92,4 +97,31 @@ pub fn released_dates(was: Dates, now: Dates) -> List<Range> {
 }
 
 // Returns the dates that a withdrawal has made possible again. That's a release run backward.
-pub fn reopened_dates(was: Dates, now: Dates) -> List<Range> { released_dates(now, was) }
+pub fn reopened_dates(was: Dates, now: Dates) -> List<Range> {
+  claim every day: Int {
+    civil.covers(result, day) == (now.names(day) and not was.names(day) and was is not :unknown)
+  }
+
+  released_dates(now, was)
+}
+
+// If she held the old dates, and does just what "Release" and "Also hold" say, she ends up holding
+// the new dates and no others.
+pub proof fn instructions_are_enough(was: Dates, now: Dates, day: Int) {
+  require was is not :unknown, now is not :unknown
+
+  spec is_kept = was.names(day) and not civil.covers(released_dates(was, now), day)
+  claim (is_kept or civil.covers(reopened_dates(was, now), day)) == now.names(day)
+}
+
+// An announcement never says "Also hold", and withdrawing it never says "Release".
+pub proof fn announcing_only_releases(earlier: Calendar, later: Calendar, event: Event) {
+  require earlier.leads_to(later)
+
+  spec wide = outlook.of(earlier, event.date, event.time).dates
+  spec narrow = outlook.of(later, event.date, event.time).dates
+  claim reopened_dates(wide, narrow).is_empty()
+  claim released_dates(narrow, wide).is_empty()
+
+  outlook.outlook_only_narrows(earlier, later, event.date, event.time)
+}

@@ -15,7 +15,19 @@ pub type Dates =
   | only_if_long(Range)  // It's on a 30th, and the month may yet have 29 days.
   | not_held             // It's on the 30th of a month that has 29 days.
 
+// Whether this day is one of the dates that are given.
+pub spec fn Dates.names(self, day: Int) -> Bool {
+  match self {
+    :within(range) | :only_if_long(range) => range.earliest <= day <= range.latest
+    :unknown | :not_held => false
+  }
+}
+
 pub fn Dates.range(self) -> Range? {
+  claim every day: Int {
+    @names(day) == (result is some(range) and range.earliest <= day <= range.latest)
+  }
+
   match self {
     :within(range) | :only_if_long(range) => range
     :unknown | :not_held => none
