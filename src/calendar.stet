@@ -168,3 +168,42 @@ proof fn real_months_add_up(truth: [Int], from: Int, to: Int) {
 
   if from < to { real_months_add_up(truth, from, to - 1) }
 }
+
+// Whether the month could start on `start`, and the next month on `end`.
+pub spec fn Calendar.allows_month(self, month: Int, start: Int, end: Int) -> Bool {
+  @allows(month, start) and @allows(month + 1, end) and 29 <= end - start <= 30
+}
+
+// Returns a way that things could turn out in which the month has this start and this end. So the
+// calendar allows nothing that can't happen.
+pub spec fn Calendar.truth_with(self, month: MonthNumber, start: Int, end: Int) -> [Int] {
+  claim result.size == lunar.last_month + 2
+  claim if month <= lunar.last_month and @allows_month(month, start, end) {
+    @could_become(result) and result[month] == start and result[month + 1] == end
+  }
+
+  range_list(0, lunar.last_month + 2).map(other => latest_start(@starts, month, start, end, other))
+}
+
+// The latest day on which `other` can start, given `starts`, and the start and end of one month.
+spec fn latest_start(starts: [Start], month: Int, start: Int, end: Int, other: Int) -> Int {
+  claim result <= bound_by_month(month, start, end, other)
+  claim every known in starts { result <= bound(known.month, known.day, other) }
+  claim result == bound_by_month(month, start, end, other)
+    or any known in starts { result == bound(known.month, known.day, other) }
+
+  known = starts.last() else return bound_by_month(month, start, end, other)
+  min(
+    bound(known.month, known.day, other),
+    latest_start(starts[..starts.size - 1], month, start, end, other),
+  )
+}
+
+spec fn bound_by_month(month: Int, start: Int, end: Int, other: Int) -> Int {
+  min(bound(month, start, other), bound(month + 1, end, other))
+}
+
+// The latest day on which `other` can start, going by one month's start alone.
+spec fn bound(month: Int, start: Int, other: Int) -> Int {
+  start + max(29 * (other - month), 30 * (other - month))
+}

@@ -114,6 +114,58 @@ pub proof fn outlook_comes_true(known: Calendar, truth: [Int], date: lunar.Date,
   calendar.truth_is_allowed(known, truth, date.month.number + 1)
 }
 
+// Whether the committee could still decide in a way that puts the event on this day.
+spec fn can_fall_on(known: Calendar, date: lunar.Date, time: Time, day: Int) -> Bool {
+  any truth: List<Int> {
+    known.could_become(truth) and true_day(truth, date, time) == day
+  }
+}
+
+// Whether it could still decide in a way that leaves the month without the event's day.
+spec fn can_lapse(known: Calendar, date: lunar.Date, time: Time) -> Bool {
+  any truth: List<Int> {
+    known.could_become(truth)
+      and date.month.number + 1 < truth.size
+      and true_day(truth, date, time) is none
+  }
+}
+
+// A range is no wider than it has to be.
+pub proof fn every_date_can_happen(known: Calendar, date: lunar.Date, time: Time, day: Int) {
+  require of(known, date, time).dates.names(day)
+  claim can_fall_on(known, date, time, day)
+
+  // Choose a start and an end for the month that put the event on that day,
+  spec month = date.month.number
+  spec daytime = day + time.days_early
+  spec start = match date.day {
+    :numbered(number) => daytime - number + 1
+    :thirtieth => daytime - 29
+    :last => if known.allows(month, daytime - 28) { daytime - 28 } else { daytime - 29 }
+  }
+
+  spec end = match date.day {
+    :numbered(_) => if known.allows(month + 1, start + 29) { start + 29 } else { start + 30 }
+    :thirtieth | :last => daytime + 1
+  }
+
+  // and fill in the other months around them.
+  prove true_day(known.truth_with(month, start, end), date, time) == day
+}
+
+// "If the month has 30 days" is said only while it may still have 29.
+pub proof fn doubt_is_real(known: Calendar, date: lunar.Date, time: Time) {
+  require of(known, date, time).dates is :only_if_long(_)
+  claim date.day is :thirtieth and can_lapse(known, date, time)
+
+  // Take the first start from which 29 days lead to a possible end.
+  spec month = date.month.number
+  if known.start_range(month) is some(starts) and known.start_range(month + 1) is some(ends) {
+    spec start = max(starts.earliest, ends.earliest - 29)
+    prove true_day(known.truth_with(month, start, start + 29), date, time) is none
+  }
+}
+
 spec fn is_inside(inner: Range, outer: Range) -> Bool {
   outer.earliest <= inner.earliest and inner.latest <= outer.latest
 }
