@@ -38,6 +38,12 @@ pub fn read_sheet(text: Str) -> Events {
 }
 
 pub fn from_rows(rows: [Row]) -> Events {
+  claim if succeeds {
+    result.size == rows.size and every row in rows {
+      result.get(Event { name: row.name, date: row.date, time: row.time }) == row.preparation_days
+    }
+  }
+
   var events = Map<Event, PreparationDays>()
   for row in rows {
     event = Event { name: row.name, date: row.date, time: row.time }

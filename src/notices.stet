@@ -17,12 +17,42 @@ pub fn of_event(book: Book, event: Event) -> Notice? {
   claim (result is not none) == book.events.has(event)
   claim if result is some(notice) {
     notice.outlook == outlook.of(book.announced, event.date, event.time)
+      and book.events.get(event) == notice.preparation_days
+  }
+
+  claim if result is some(notice) {
+    if notice.outlook.is_final {
+      notice.projected is none
+    } else {
+      notice.projected == book.projection.day_of(event)
+    }
   }
 
   preparation_days = try book.events.get(event)
   seen = outlook.of(book.announced, event.date, event.time)
   projected = if seen.is_final { none } else { book.projection.day_of(event) }
   Notice { outlook: seen, preparation_days, projected }
+}
+
+// Another projection alters nothing in a notice but its projected date, and nothing in a final one.
+pub proof fn projection_is_only_a_guide(before: Book, after: Book, event: Event) {
+  require before.announced == after.announced, before.events.get(event) == after.events.get(event)
+  claim if of_event(before, event) is some(was) {
+    of_event(after, event) is some(now)
+      and now == Notice { ..was, projected: now.projected }
+      and if was.outlook.is_final { now == was }
+  }
+}
+
+// A final notice stays just as it is, whatever else is announced or projected.
+pub proof fn final_notices_stand(before: Book, after: Book, event: Event) {
+  require before.announced.leads_to(after.announced)
+  require before.events.get(event) == after.events.get(event)
+  claim if of_event(before, event) is some(was) and was.outlook.is_final {
+    of_event(after, event) == was
+  }
+
+  outlook.outlook_only_narrows(before.announced, after.announced, event.date, event.time)
 }
 
 // Counts back from the earliest date, so that all is ready whichever date it turns out to be.
@@ -32,11 +62,23 @@ pub fn Notice.prepare_from(self) -> civil.Day? {
     none => result is none
   }
 
+  // No date that the event may have leaves her less time than she asked for.
+  claim every day: Int {
+    if @outlook.dates.names(day) { result is some(from) and day - from >= @preparation_days }
+  }
+
   (try @outlook.dates.range()).earliest - @preparation_days
 }
 
 // Returns every event's notice, in the order that the events happen.
 pub fn all(book: Book) -> List<(Event, Notice)> {
+  claim result.size == book.events.size
+  claim every event, _ in book.events {
+    any listed in result { listed.0 == event }
+  }
+
+  claim every listed in result { of_event(book, listed.0) == listed.1 }
+
   book.events_in_order().map(event => {
     (event, of_event(book, event) else panic("the book lists its own events"))
   })

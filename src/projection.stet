@@ -16,11 +16,28 @@ pub Row is csv.Csv
 
 pub fn Projection.new() -> Projection { Projection { calendar: Calendar() } }
 
+// Whether the projection has the month start on this day.
+pub spec fn Projection.lists(self, month: Int, day: Int) -> Bool {
+  any start in @calendar.starts { start.month == month and start.day == day }
+}
+
 pub fn read_sheet(text: Str) -> Projection {
   from_rows(sheet.rows<Row>(text, ["month", "first_day"]))
 }
 
 pub fn from_rows(rows: [Row]) -> Projection {
+  claim if succeeds {
+    every row in rows { result.lists(row.month.number, row.first_day.day_number()) }
+  }
+
+  claim if succeeds {
+    every start in result.calendar.starts {
+      any row in rows {
+        row.month.number == start.month and row.first_day.day_number() == start.day
+      }
+    }
+  }
+
   var projected = Calendar()
   for row in rows.sorted_by(row => row.month.number) {
     if projected.recorded_start(row.month.number) is not none {
@@ -45,11 +62,23 @@ pub fn Projection.to_rows(self) -> List<Row> {
 pub fn Projection.months(self) -> List<MonthNumber> { @calendar.starts.map(start => start.month) }
 
 pub fn Projection.start_of(self, month: MonthNumber) -> civil.Day? {
+  claim every day: Int { (result == day) == @lists(month, day) }
+
   try @calendar.recorded_start(month)
 }
 
 // Returns none if the projection leaves out a month that decides the date, or has no such day.
 pub fn Projection.day_of(self, event: Event) -> civil.Day? {
+  spec month = event.date.month.number
+  claim every day: Int {
+    daytime = if event.time is :evening { day + 1 } else { day }
+    (result == day) == match event.date.day {
+      :numbered(number) => @lists(month, daytime - number + 1)
+      :thirtieth => @lists(month, daytime - 29) and @lists(month + 1, daytime + 1)
+      :last => @lists(month + 1, daytime + 1)
+    }
+  }
+
   projected = outlook.of(@calendar, event.date, event.time)
   if projected.is_final { projected.dates.range()?.earliest } else { none }
 }
