@@ -38,9 +38,10 @@
 - Today is the date in Malaysia (UTC+8), wherever the program runs. `--today` changes what's
   reported, but never the date that an entry is stamped with.
 - The next observation is that of the first unannounced month whose evening may be today or later.
-  Months whose evenings have passed since the last decision are named below it.
+  The months between it and the nearest announced month before it are named below it, as having no
+  decision yet. A month that was skipped before that one isn't named.
 - A booking is listed, with its whole range, until its latest date has passed. So is a preparation,
-  from the day that it's due.
+  from the day that it's due. An event with 0 preparation days has no preparation.
 - A projection may leave months out, but is refused if it lists one twice or needs a month of other
   than 29 or 30 days. It may disagree with the announcements, and notices then say so.
 - The history only grows. A withdrawal is one more entry, and is refused for a month that has no

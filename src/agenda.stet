@@ -5,6 +5,7 @@ import ./civil { Range }
 import ./events { Event }
 import ./lunar { MonthNumber }
 import ./notices
+import ./outlook
 
 // The crescent of `month` is looked for at the sunset that ends the 29th of the month before.
 pub data Observation { month: MonthNumber, evenings: Range }
@@ -48,10 +49,38 @@ pub fn next_observation(announced: Calendar, today: civil.Day) -> Observation? {
   none
 }
 
+// Whether an earlier month was announced, and none has been from this one up to the next
+// observation.
+spec fn follows_last_decision(announced: Calendar, month: Int, next: Observation) -> Bool {
+  (any start in announced.starts { start.month < month })
+    and every start in announced.starts { not (month <= start.month < next.month) }
+}
+
 // Returns the first and last of the months whose evenings have passed since the last decision.
 pub fn overdue_months(announced: Calendar, next: Observation) -> (MonthNumber, MonthNumber)? {
+  claim if result is some((first, last)) { first <= last }
+  claim every month: Int {
+    (result is some((first, last)) and first <= month <= last)
+      == (month < next.month and follows_last_decision(announced, month, next))
+  }
+
   decided = try announced.starts.last_where(start => start.month < next.month)
   if decided.month + 1 < next.month { (decided.month + 1, next.month - 1) } else { none }
+}
+
+// She's never asked for a decision that's recorded, or whose evening may be still to come.
+pub proof fn overdue_months_have_passed(
+  announced: Calendar,
+  today: civil.Day,
+  month: lunar.NamedMonthNumber,
+) {
+  claim if next_observation(announced, today) is some(next)
+      and overdue_months(announced, next) is some((first, last))
+      and first <= month <= last {
+    announced.recorded_start(month) is none and every day: Int {
+      if announced.allows(month - 1, day - 28) { day < today }
+    }
+  }
 }
 
 // Returns the coming events that have to hold two or more dates, in the order that they happen.
@@ -71,6 +100,22 @@ pub fn open_bookings(book: Book, today: civil.Day) -> List<Event> {
 
 // Returns the coming events whose preparation should have begun.
 pub fn due_preparations(book: Book, today: civil.Day) -> List<Event> {
+  claim every event: Event {
+    result.has(event)
+      == (book.events.get(event) is some(days)
+        and days > 0
+        and outlook.of(book.announced, event.date, event.time).dates.range() is some(range)
+        and range.earliest - days <= today <= range.latest)
+  }
+
+  // An event that may fall within its preparation time from today is never left out.
+  claim every event, days in book.events {
+    dates = outlook.of(book.announced, event.date, event.time).dates
+    every day: Int {
+      if days > 0 and dates.names(day) and today <= day <= today + days { result.has(event) }
+    }
+  }
+
   book.events_in_order().filter(event => {
     notices.of_event(book, event) is some(notice)
       and notice.preparation_days > 0

@@ -62,6 +62,8 @@ pub Refusal is Shown {
 pub fn Book.new() -> Book { Book { announced: Calendar(), projection: Projection() } }
 
 pub fn Book.events_in_order(self) -> List<Event> {
+  claim is_permutation(result, @events.keys())
+
   @events.keys().sorted_by(event => event.order())
 }
 
