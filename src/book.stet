@@ -33,9 +33,14 @@ spec fn stands(history: [Entry], start: Start) -> Bool {
   latest = history.last() else return false
   stood = stands(history[..history.size - 1], start)
   match latest.action {
-    :announced(announcement) => stood or announcement.start() == start
+    :announced(announcement) => stood or start_given_by(announcement) == start
     :withdrawn(withdrawal) => stood and withdrawal.month.number != start.month
   }
+}
+
+// The claims don't use `Announcement.start`, so that a slip there can't pass for the rule.
+spec fn start_given_by(announcement: Announcement) -> Start {
+  Start { month: announcement.month.number, day: announcement.first_day.day_number() }
 }
 
 pub fn Announcement.start(self) -> Start {
@@ -73,11 +78,17 @@ pub fn Book.dates_of(self, event: Event) -> Dates {
 
 // Repeating an announcement changes nothing, so a command that was cut off can be run again.
 pub fn Book.announce(edit self, announcement: Announcement, entered_on: time.Date) {
-  spec start = announcement.start()
+  spec start = start_given_by(announcement)
   claim succeeds == (old @announced).allows(start.month, start.day)
   claim if succeeds { @announced.starts.has(start) } else { identical(self, old self) }
   claim (old @announced).leads_to(@announced)
   claim every known in @announced.starts { known == start or (old @announced.starts).has(known) }
+  claim identical(@events, old @events) and identical(@projection, old @projection)
+  claim if (old @announced.starts).has(start) {
+    succeeds and identical(self, old self)
+  } else if succeeds {
+    @history == old @history + [Entry { entered_on, action: :announced(announcement) }]
+  }
 
   if @announced.recorded_start(announcement.month.number) is some(first_day) {
     if first_day == announcement.first_day.day_number() { return }
@@ -95,6 +106,11 @@ pub fn Book.withdraw(edit self, withdrawal: Withdrawal, entered_on: time.Date) {
   claim every start: Start {
     @announced.starts.has(start)
       == ((old @announced.starts).has(start) and start.month != withdrawal.month.number)
+  }
+
+  claim identical(@events, old @events) and identical(@projection, old @projection)
+  claim if succeeds {
+    @history == old @history + [Entry { entered_on, action: :withdrawn(withdrawal) }]
   }
 
   if @announced.recorded_start(withdrawal.month.number) is none {
