@@ -139,6 +139,13 @@ pub fn Book.encode(self) -> Text {
 
 pub fn decode(contents: [u8]) -> Book {
   saved = json.decode_saved<Saved>(contents) catch e { fail Damaged { reason: "{e}" } }
+  restore(saved)
+}
+
+// A command saves the book that it read, so an entry that was dropped here would be lost for good.
+fn restore(saved: Saved) -> Book {
+  claim if succeeds { result.history == saved.history }
+
   var book = Book()
   book.events = events.from_rows(saved.events) catch e { fail Damaged { reason: e.reason } }
   book.projection = projection.from_rows(saved.projection) catch e {

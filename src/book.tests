@@ -27,3 +27,17 @@ test "a book reads back as it was saved" (
   read = decode(book.encode())
   expect (read.history, read.announced, read.events) == (book.history, book.announced, book.events)
 }
+
+test "a source, a reason, any date and the projection read back too" (
+  announcement: Announcement,
+  reason: Label,
+  announced_on: time.Date,
+  withdrawn_on: time.Date,
+  projected: projection.Row,
+) {
+  var book = Book()
+  book.projection = projection.from_rows([projected])
+  book.announce(announcement, announced_on)
+  book.withdraw(Withdrawal { month: announcement.month, reason }, withdrawn_on)
+  expect decode(book.encode()) == book
+}

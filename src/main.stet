@@ -44,10 +44,19 @@ Options is cli.Cli {
 Announce is cli.Cli { source as "--source TEXT" }
 Withdraw is cli.Cli { reason as "--reason TEXT" }
 
+// Whatever a command does to the book, the history that it read is still there when it saves.
+claim before Book.encode(saving) {
+  last storage.open returned opened and opened.history.is_prefix_of(saving.history)
+}
+
+claim never uses files except [files.read, storage.change]
+
 // The committee's date, wherever this runs. Malaysia has one zone and no summer time.
 fn date_in_malaysia() -> time.Date { time.date(Clock.now() + 8h) }
 
 fn run(options: Options) -> Text {
+  claim if options.command is :status | :months | :history { storage.change never called }
+
   path: Path = options.book?.path() else "crescent.json"
   now = date_in_malaysia()
   today = (options.today else now).day_number()

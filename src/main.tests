@@ -107,6 +107,24 @@ test "a damaged book is never saved over" with scenarios {
   })
 }
 
+test "nor is a book whose events or projection were damaged" with scenarios {
+  with_tool(() => {
+    _ = output_of("events events.csv")
+    _ = output_of("project projection.csv")
+    good = read_file("crescent.json") else panic("it was saved")
+    (damaged, reason) = each(
+      (
+        good.replace("Khatam", "Open house").replace("30 Ramadan", "1 Syawal"),
+        "Open house (1 Syawal 1448) is listed twice",
+      ),
+      (good.replace("Syaaban", "Ramadan"), "Ramadan 1448 is listed twice"),
+    )
+
+    write_file("crescent.json", damaged)
+    expect_refusal("announce 1448-08 2027-01-09", "the book is damaged: {reason}", exit_code: 2)
+  })
+}
+
 test "status gives each event's dates, in order" with scenarios {
   with_tool(() => {
     _ = output_of("events events.csv")
@@ -411,6 +429,7 @@ const readers: List<Text> = ["history", "status", "months"]
 
 test "two commands at once act as if one ran after the other" (first: Writer, second: Writer)
     with scenarios {
+  set_time_limit(120s)
   with_tool(() => {
     _ = output_of("announce Syaaban-1448 2027-01-09")
     check_concurrent(first.arguments, second.arguments, reads: readers)
@@ -424,8 +443,10 @@ test "two commands may both try to start the book" with scenarios {
 }
 
 test "whatever fails, the book is the old one or the new one" with scenarios {
+  set_time_limit(120s)
+  writer = each(Writer.all)
   with_tool(() => {
     _ = output_of("announce Syaaban-1448 2027-01-09")
-    check_all_or_nothing("announce Ramadan-1448 2027-02-08", reads: readers)
+    check_all_or_nothing(writer.arguments, reads: readers)
   })
 }

@@ -10,7 +10,7 @@ pub data Change { before: Book, after: Book, is_new_book: Bool }
 pub fn change<E>(path: Path, apply: readonly fn(edit Book) fails E) -> Change {
   var made: Change? = none
   io.update(path, contents => {
-    before = if contents is some(saved) { book.decode(saved) } else { Book() }
+    before = open(contents)
     var after = copy before
     apply(edit after)
     encoded = after.encode()
@@ -19,4 +19,13 @@ pub fn change<E>(path: Path, apply: readonly fn(edit Book) fails E) -> Change {
   })
 
   made else panic("an update that succeeds has called its closure")
+}
+
+// Only a missing file gives a new book.
+fn open(contents: [u8]?) -> Book {
+  claim if succeeds and contents is not none {
+    last book.decode returned read and identical(read, result)
+  }
+
+  if contents is some(saved) { book.decode(saved) } else { Book() }
 }
