@@ -3,6 +3,7 @@ import server/scenarios {
   CommandResult, check_all_or_nothing, check_concurrent, move_clock, read_file, run_command,
   write_file,
 }
+import ./model { AnnouncedMonth, Model, ModelEvent, Preparation, Slip, Today }
 
 const events_sheet = """
   name,date,time,preparation_days
@@ -400,6 +401,96 @@ test "each evening ends up on its civil day, whatever the committee decides" wit
       }
     }
   })
+}
+
+type Step =
+  | announce(AnnouncedMonth, Slip)
+  | withdraw(AnnouncedMonth)
+  | project(Slip, left_out: List<AnnouncedMonth>)
+  | set_event(ModelEvent, Preparation?)
+  | look_on(Today)
+
+type Steps = List<Step> where it.size <= 10
+
+// Takes the step in the model, and returns its command line, and whether that should succeed.
+fn take_step(edit expected: Model, step: Step) -> (Text, Bool) {
+  match step {
+    :announce(month, slip) => {
+      day = model.start_near(month, slip)
+      ("announce '{model.month_name(month)}' {model.date(day)}", expected.announce(month, day))
+    }
+    :withdraw(month) =>
+      ("withdraw '{model.month_name(month)}' --reason slip", expected.withdraw(month))
+    :project(slip, left_out) => {
+      expected.projected = Map()
+      for month in 1..=6 {
+        if not left_out.any(other => other == month) {
+          expected.projected[month] = model.start_near(month, slip)
+        }
+      }
+
+      write_file("projection.csv", expected.projection_sheet())
+      ("project projection.csv", true)
+    }
+    :set_event(event, preparation) => {
+      match preparation {
+        some(days) => expected.events[event] = days
+        none => _ = expected.events.swap_remove(event)
+      }
+
+      write_file("events.csv", expected.events_sheet())
+      ("events events.csv", true)
+    }
+    :look_on(today) => {
+      // The sheet hasn't changed, so this reports only what's outstanding on the new day.
+      expected.today = today
+      ("events events.csv", true)
+    }
+  }
+}
+
+// Starts with an event of every kind in every month, and compares each byte that's printed.
+fn expect_as_modeled(today: Today, steps: [Step]) {
+  var expected = Model { today }
+  for index, event in model.every_event() { expected.events[event] = index % 3 * 9 }
+  with_tool(() => {
+    write_file("events.csv", expected.events_sheet())
+    _ = output_of("events events.csv")
+    for step in steps {
+      before = copy expected
+      (command, is_accepted) = take_step(edit expected, step)
+      as_of = "--today {model.date(expected.today)}"
+      if is_accepted {
+        expect output_of("{command} {as_of}") == expected.report_since(before)
+      } else {
+        result = run_command(command)
+        expect (result.exit_code, result.stdout) == (1, "")
+      }
+
+      expect output_of("status {as_of}") == expected.status()
+      expect output_of("months") == expected.months()
+    }
+  })
+}
+
+test "all that's printed agrees with the model" (today: Today, steps: Steps) with scenarios {
+  set_time_limit(120s)
+  expect_as_modeled(today, steps)
+}
+
+// Generated steps seldom fill a gap between two announcements, or take one back.
+test "it agrees as a gap between announcements is filled and opened again" with scenarios {
+  set_time_limit(120s)
+  expect_as_modeled(100, [
+    :project(0, left_out: [4]),
+    :announce(2, 0),
+    :announce(5, each(-1, 0, 1)),
+    :announce(3, each(0, 1)),
+    :look_on(150),
+    :withdraw(5),
+    :withdraw(2),
+    :withdraw(3),
+  ])
 }
 
 test "dates at the ends of both calendars are reported" with scenarios {

@@ -1,0 +1,331 @@
+// A slow model of all that the commands print. It lists every way that eight months could go, and
+// reads each date off that list. It must share no code with the program, not even a date's text.
+
+// These cross the new year of both calendars, and a leap day.
+const month_names: [Str; 8] = [
+  "Syaaban 1449", "Ramadan 1449", "Syawal 1449", "Zulkaedah 1449",
+  "Zulhijah 1449", "Muharam 1450", "Safar 1450", "Rabiulawal 1450",
+]
+
+// Day 0 is Wednesday 2027-12-01.
+const civil_months: [(Str, Int); 9] = [
+  ("2027-12", 31),
+  ("2028-01", 31),
+  ("2028-02", 29),
+  ("2028-03", 31),
+  ("2028-04", 30),
+  ("2028-05", 31),
+  ("2028-06", 30),
+  ("2028-07", 31),
+  ("2028-08", 31),
+]
+
+const weekdays: [Str; 7] = ["Wed", "Thu", "Fri", "Sat", "Sun", "Mon", "Tue"]
+
+pub fn date(day: Int) -> Text {
+  var left = day
+  for (month, length) in civil_months {
+    if left < length { return "{month}-{(left + 1).zero_pad(2)}" }
+    left -= length
+  }
+
+  panic("the model's days end in August")
+}
+
+fn day_text(day: Int) -> Text { "{weekdays[day % 7]} {date(day)}" }
+
+// `days` are in order. Each unbroken run of them is written by its ends.
+fn days_text(days: [Int], word: Str) -> Text {
+  firsts = days.filter(day => not days.has(day - 1))
+  lasts = days.filter(day => not days.has(day + 1))
+  var runs = List<Text>()
+  for index, first in firsts {
+    runs.push(match lasts[index] - first {
+      0 => day_text(first)
+      1 => "{day_text(first)} {word} {day_text(lasts[index])}"
+      else => "{day_text(first)} to {day_text(lasts[index])}"
+    })
+  }
+
+  runs.join(", and ")
+}
+
+fn distinct(days: [Int]) -> List<Int> { Set.of(days).keys().sorted() }
+
+fn section(title: Str, items: [Text]) -> Text {
+  if items.is_empty() { return "{title}: none.\n" }
+  var text = "{title}:\n"
+  for item in items { text.add("- {item}\n") }
+  text
+}
+
+// Lists the eight first days, for each choice of month lengths that fits the announcements.
+fn futures_of(announced: Map<Int, Int>) -> List<List<Int>> {
+  var futures = List<List<Int>>()
+  anchor = announced.keys().first() else return futures
+  for long_months in 0..128 {
+    var offsets: List<Int> = [0]
+    for month in 0..7 {
+      offsets.push(offsets[month] + 29 + ((long_months >> month) & 1))
+    }
+
+    starts = offsets.map(offset => offset - offsets[anchor] + announced[anchor])
+    if announced.all((month, day) => starts[month] == day) { futures.push(starts) }
+  }
+
+  futures
+}
+
+// Announcements and events keep away from the first and last months, so that all their neighbors
+// are in the model.
+pub type AnnouncedMonth = Int where 2 <= it <= 5
+type EventMonth = Int where 1 <= it <= 6
+pub type Slip = Int where -1 <= it <= 1
+pub type Preparation = Int where 0 <= it <= 40
+pub type Today = Int where 40 <= it <= 225
+
+pub table EventDay | word: Str | number: Int? {
+  first            | "1"       | 1
+  middle           | "15"      | 15
+  twenty_ninth     | "29"      | 29
+  thirtieth        | "30"      | 30
+  last             | "last"    | none
+}
+
+pub data ModelEvent { month: EventMonth, day: EventDay, is_evening: Bool }
+
+// In the order that they're printed.
+pub fn every_event() -> List<ModelEvent> {
+  var events = List<ModelEvent>()
+  for month in 1..=6 {
+    for day in EventDay.all {
+      for is_evening in [true, false] { events.push(ModelEvent { month, day, is_evening }) }
+    }
+  }
+
+  events
+}
+
+fn ModelEvent.lunar_date(self) -> Text { "{@day.word} {month_names[@month]}" }
+
+fn ModelEvent.title(self) -> Text {
+  "Talk ({if @is_evening { "evening of " } else { "" }}{@lunar_date()})"
+}
+
+// Returns none if the month turns out too short.
+fn ModelEvent.day_in(self, starts: [Int]) -> Int? {
+  length = starts[@month + 1] - starts[@month]
+  number = @day.number else length
+  if number > length { return none }
+  starts[@month] + number - (if @is_evening { 2 } else { 1 })
+}
+
+fn ModelEvent.is_decided_by(self, starts: Map<Int, Int>) -> Bool {
+  (@day is :last or starts.has(@month))
+    and (@day is not (:last | :thirtieth) or starts.has(@month + 1))
+}
+
+pub fn month_name(month: Int) -> Text { month_names[month] }
+
+// Returns a day near the one on which the month would start if long and short months took turns.
+pub fn start_near(month: Int, slip: Slip) -> Int { 30 + month * 59 / 2 + slip }
+
+pub data Model {
+  today: Today,
+  announced: Map<Int, Int> = Map(),
+  futures: List<List<Int>> = [],
+  events: Map<ModelEvent, Preparation> = Map(),
+  projected: Map<Int, Int> = Map(),
+}
+
+// Returns false if it's refused.
+pub fn Model.announce(edit self, month: Int, day: Int) -> Bool {
+  if not (@announced.is_empty() or @starts(month).has(day)) { return false }
+  @announced[month] = day
+  @futures = futures_of(@announced)
+  true
+}
+
+// Returns false if it's refused.
+pub fn Model.withdraw(edit self, month: Int) -> Bool {
+  if @announced.swap_remove(month) is none { return false }
+  @futures = futures_of(@announced)
+  true
+}
+
+pub fn Model.events_sheet(self) -> Text {
+  "name,date,time,preparation_days\n"
+    + @events
+      .map((event, days) => {
+        "Talk,{event.lunar_date()},{if event.is_evening { "evening" } else { "daytime" }},{days}\n"
+      })
+      .join("")
+}
+
+pub fn Model.projection_sheet(self) -> Text {
+  "month,first_day\n"
+    + @projected.map((month, day) => "{month_names[month]},{date(day)}\n").join("")
+}
+
+fn Model.starts(self, month: Int) -> List<Int> { distinct(@futures.map(starts => starts[month])) }
+
+fn Model.days_of(self, event: ModelEvent) -> List<Int> {
+  distinct(@futures.filter_map(starts => event.day_in(starts)))
+}
+
+fn Model.listed(self) -> List<ModelEvent> { every_event().filter(event => @events.has(event)) }
+
+fn Model.projected_day(self, event: ModelEvent) -> Int? {
+  if not event.is_decided_by(@projected) { return none }
+  try event.day_in((try futures_of(@projected).first()))
+}
+
+fn Model.notice(self, event: ModelEvent) -> Text {
+  days = @days_of(event)
+  is_final = event.is_decided_by(@announced)
+  var text = "{event.title()}\n  {if is_final { "Final" } else { "Not final" }}: "
+  if @announced.is_empty() {
+    text.add("no dates until an announcement is recorded.")
+  } else if days.is_empty() {
+    text.add("not held, as the month has 29 days.")
+  } else {
+    may_lapse = @futures.any(starts => event.day_in(starts) is none)
+    if event.is_evening { text.add("the evening of ") }
+    text.add(days_text(days, "or") + if may_lapse { ", if the month has 30 days." } else { "." })
+  }
+
+  if not is_final and @projected_day(event) is some(day) {
+    is_ruled_out = not @announced.is_empty() and not days.has(day)
+    text.add("\n  Projected for {day_text(day)}")
+    text.add(if is_ruled_out { ", which is ruled out." } else { "." })
+  }
+
+  if @events[event] > 0 and days.first() is some(earliest) {
+    text.add("\n  Prepare from {day_text(earliest - @events[event])}.")
+  }
+
+  text
+}
+
+fn Model.observation(self) -> Text {
+  var missing = List<Int>(), has_decision = false
+  for month in 1..8 {
+    evenings = @starts(month - 1).map(start => start + 28)
+    if @announced.has(month) {
+      missing.clear()
+      has_decision = true
+    } else if evenings.all(evening => evening < @today) {
+      if has_decision { missing.push(month) }
+    } else {
+      next = "Next observation: the evening of {days_text(evenings, "or")}, "
+        + "for {month_names[month]}.\n"
+      (some(first), some(last)) = (missing.first(), missing.last()) else return next
+      through = if first == last { "" } else { " to {month_names[last]}" }
+      return "{next}No decision is recorded yet for {month_names[first]}{through}.\n"
+    }
+  }
+
+  panic("today is before the model's last observation")
+}
+
+fn Model.outstanding(self) -> Text {
+  if @announced.is_empty() {
+    return "No announcement is recorded, so no date can be worked out yet.\n"
+  }
+
+  var preparations = List<Text>(), bookings = List<Text>()
+  for event in @listed() {
+    days = @days_of(event)
+    if days.all(day => day < @today) { continue }
+    if @events[event] > 0 and days.any(day => day - @events[event] <= @today) {
+      preparations.push(event.title())
+    }
+
+    if days.size > 1 {
+      unit = if event.is_evening { "evenings" } else { "days" }
+      bookings.push("{event.title()}\n  Hold {days.size} {unit}: {days_text(days, "and")}.")
+    }
+  }
+
+  "{@observation()}\n{section("Preparations due", preparations)}\n"
+    + section("Bookings that must hold two or more dates", bookings)
+}
+
+pub fn Model.status(self) -> Text {
+  "{section("Notices", @listed().map(event => @notice(event)))}\n{@outstanding()}"
+}
+
+pub fn Model.months(self) -> Text {
+  listed = @announced.keys() + @projected.keys()
+  (some(first), some(last)) =
+    (listed.min(), listed.max()) else return "No month is announced or projected.\n"
+
+  var rows: List<List<Text>> = [["Month", "State", "First day", "Projected"]]
+  for month in first..=last {
+    rows.push([
+      month_names[month],
+      if @announced.has(month) { "final" } else { "not final" },
+      if @announced.is_empty() { "unknown" } else { days_text(@starts(month), "or") },
+      @projected.get(month).map(day => day_text(day)) else "",
+    ])
+  }
+
+  var text = ""
+  for row in rows {
+    var line = ""
+    for column, cell in row {
+      width = rows.map(other => other[column].size).max() else 0
+      line.add(cell.pad_end(width + 2))
+    }
+
+    text.add("{line.trim_end()}\n")
+  }
+
+  text
+}
+
+fn Model.month_notice(self, month: Int) -> Text {
+  if @announced.get(month) is some(day) {
+    return "Final: {day_text(day)}, beginning at sunset on {day_text(day - 1)}."
+  }
+
+  [day] = @starts(month) else return "Not final: no longer certain."
+  "Not final: not announced, but no date other than {day_text(day)} is possible."
+}
+
+// What a command prints when it has changed the book from `before` to this.
+pub fn Model.report_since(self, before: Model) -> Text {
+  var changed = List<Text>()
+  for month in 0..8 {
+    if @month_notice(month) == before.month_notice(month) { continue }
+    var text = "Start of {month_names[month]}\n  {@month_notice(month)}"
+    if @announced.get(month) is some(day) and @projected.get(month) is some(had) and had != day {
+      text.add("\n  The projection had {day_text(had)}.")
+    }
+
+    changed.push(text)
+  }
+
+  changed.append(every_event().filter_map(event => @changed_notice(event, before)))
+  "{section("Changed notices", changed)}\n{@outstanding()}"
+}
+
+fn Model.changed_notice(self, event: ModelEvent, before: Model) -> Text? {
+  match (before.events.has(event), @events.has(event)) {
+    (false, false) => return none
+    (true, false) => return "{event.title()}\n  Removed from the events."
+    (false, true) => return @notice(event)
+    (true, true) => {}
+  }
+
+  var text = @notice(event)
+  if text == before.notice(event) and @events[event] == before.events[event] { return none }
+  if @announced.is_empty() or before.announced.is_empty() { return text }
+
+  (held, needed) = (before.days_of(event), @days_of(event))
+  released = held.filter(day => not needed.has(day))
+  if not released.is_empty() { text.add("\n  Release {days_text(released, "and")}.") }
+  added = needed.filter(day => not held.has(day))
+  if not added.is_empty() { text.add("\n  Also hold {days_text(added, "and")}.") }
+  text
+}
