@@ -9,3 +9,19 @@ test "a day outside the civil calendar is named as such" {
   expect day_text(2_932_897) == "a day after the year 9999"
   expect day_text(-719_529) == "a day before the year 0"
 }
+
+test "every day of a 400-year cycle has its date and weekday, counted by hand" {
+  names = ["Sat", "Sun", "Mon", "Tue", "Wed", "Thu", "Fri"]
+  new_year_2000 = 10_957
+  var count = 0
+  for year in 2000..2400 {
+    february = if year % 400 == 0 or (year % 4 == 0 and year % 100 != 0) { 29 } else { 28 }
+    for index, length in [31, february, 31, 30, 31, 30, 31, 31, 30, 31, 30, 31] {
+      for day in 1..=length {
+        expect day_text(new_year_2000 + count)
+          == "{names[count % 7]} {year}-{(index + 1).zero_pad(2)}-{day.zero_pad(2)}"
+        count += 1
+      }
+    }
+  }
+}

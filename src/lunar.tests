@@ -3,6 +3,15 @@ test "a month is read by its name or its number" {
   expect Month.read(text)?.text() == "Ramadan 1448"
 }
 
+test "the twelve months have their names, in order" {
+  names = "Muharam Safar Rabiulawal Rabiulakhir Jamadilawal Jamadilakhir Rejab Syaaban Ramadan "
+    + "Syawal Zulkaedah Zulhijah"
+  for index, name in names.words().list() {
+    expect Month.read("1448-{index + 1}")?.text() == "{name} 1448"
+    expect Month.read("{name} 1448") == Month.read("1448-{index + 1}")
+  }
+}
+
 test "the first month follows the last month of the year before" {
   last = Month.read("Zulhijjah 1448") else panic("that's a month")
   expect Month.read("Muharram 1449") == Month { number: last.number + 1 }

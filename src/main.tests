@@ -65,6 +65,39 @@ test "announcements are kept in order, once each, with Malaysia's date" with sce
   })
 }
 
+test "today turns at midnight in Malaysia, and --today stamps no entry" with scenarios {
+  with_tool(() => {
+    _ = output_of("announce Syaaban-1448 2027-01-09")
+    set_clock("2027-02-06T23:59:00+08:00")
+    expect output_of("status").contains("for Ramadan 1448.\n\n")
+    set_clock("2027-02-07T00:01:00+08:00")
+    expect output_of("status").contains("No decision is recorded yet for Ramadan 1448.\n")
+
+    _ = output_of("announce Ramadan-1448 2027-02-08 --today 2030-01-01")
+    _ = output_of("withdraw Ramadan-1448 --reason mistyped --today 2030-01-01")
+    expect output_of("history").count("\n2027-02-07  Ramadan 1448") == 2
+  })
+}
+
+test "a wrong command line records nothing" with scenarios {
+  with_tool(() => {
+    _ = output_of("announce Syaaban-1448 2027-01-09")
+    before = read_file("crescent.json")
+    result = run_command(
+      each(
+        "announce Ramadan-1448",
+        "announce Ramadan-1448 2027-02-30",
+        "announce Ramadan-1448 2027-02-08 --source 'Two\nlines'",
+        "withdraw Syaaban-1448",
+        "withdraw Syaaban-1448 --reason ' '",
+      )
+    )
+
+    expect (result.exit_code, result.stdout) == (2, "")
+    expect read_file("crescent.json") == before
+  })
+}
+
 test "an announcement that contradicts the history is refused" with scenarios {
   with_tool(() => {
     _ = output_of("announce Syaaban-1448 2027-01-09")
