@@ -69,7 +69,7 @@ test "today turns at midnight in Malaysia, and --today stamps no entry" with sce
   with_tool(() => {
     _ = output_of("announce Syaaban-1448 2027-01-09")
     set_clock("2027-02-06T23:59:00+08:00")
-    expect output_of("status").contains("for Ramadan 1448.\n\n")
+    expect output_of("status").contains("the evening of Sat 2027-02-06, for Ramadan 1448.\n\n")
     set_clock("2027-02-07T00:01:00+08:00")
     expect output_of("status").contains("No decision is recorded yet for Ramadan 1448.\n")
 
@@ -485,7 +485,7 @@ fn take_step(edit expected: Model, step: Step) -> (Text, Bool) {
 // Starts with an event of every kind in every month, and compares each byte that's printed.
 fn expect_as_modeled(today: Today, steps: [Step]) {
   var expected = Model { today }
-  for index, event in model.every_event() { expected.events[event] = index % 3 * 9 }
+  for index, event in model.every_event() { expected.events[event] = [0, 1, 20][index % 3] }
   with_tool(() => {
     write_file("events.csv", expected.events_sheet())
     _ = output_of("events events.csv")
@@ -515,9 +515,9 @@ test "all that's printed agrees with the model" (today: Today, steps: Steps) wit
 test "it agrees as a gap between announcements is filled and opened again" with scenarios {
   set_time_limit(120s)
   expect_as_modeled(100, [
-    :project(0, left_out: [4]),
     :announce(2, 0),
     :announce(5, each(-1, 0, 1)),
+    :project(0, left_out: [4]),
     :announce(3, each(0, 1)),
     :look_on(150),
     :withdraw(5),
