@@ -44,5 +44,7 @@
   from the day that it's due. An event with 0 preparation days has no preparation.
 - A projection may leave months out, but is refused if it lists one twice or needs a month of other
   than 29 or 30 days. It may disagree with the announcements, and notices then say so.
+- While no announcement stands, there are no dates to compare. So withdrawing the only one releases
+  nothing, and the next one prints each range whole, with no "Release" or "Also hold".
 - The history only grows. A withdrawal is one more entry, and is refused for a month that has no
   standing announcement.

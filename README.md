@@ -58,26 +58,62 @@ Zulhijah. Muharram, Ramadhan and Zulhijjah are accepted too.
 
 ## What's proved
 
-These are about the dates that the program works out, before they're turned into text.
+These are about the dates that the program works out. **The proofs stop before the text:** they
+start once the command line and the files have been parsed, and end before anything is worded. They
+cover the calls that return, and don't rule out a panic.
+
+Announcements and the history:
 
 - A month's start is final just when the history has an announcement of it that hasn't been
   withdrawn. An event is final just when the starts that decide it are.
 - An announcement is accepted just when months of 29 or 30 days can join it to every other one that
-  stands. A refusal changes nothing, and neither announcing nor withdrawing alters an earlier entry.
+  stands. A refusal changes nothing, and nor does a repeat.
+- Any other announcement or withdrawal adds one entry, with the month, dates, source or reason that
+  it was given. It leaves the earlier entries, the other months, the events and the projection alone.
+- The book that a command saves still has all of the history that it read, and a file that can't be
+  read is never taken for a new book. `status`, `months` and `history` change no file. Turning the
+  book into JSON and back, and writing it to the disk, are only tested.
+
+Ranges:
+
 - However the remaining months turn out, an event that's held falls within its range. That includes
   evening events, which are one civil day before the same date's daytime.
+- Every date in an event's range can really happen. "If the month has 30 days" is said just while
+  the month may have either length.
 - A new announcement never adds a date to a range, and never alters a final date.
-- The events and months that are picked for changed notices are exactly those that differ, and no
-  date that's released for an event is still in its range.
+
+Notices:
+
+- Every event has a notice, with its own preparation days, counted back from its earliest date.
+- A notice that isn't final has the date that the projection gives, if that lists the months which
+  decide it. A projection alters nothing else, and neither it nor an announcement alters a final
+  notice.
+- The events and months that are picked for changed notices are exactly those that differ.
+- "Release" names exactly the dates that leave an event's range, and "Also hold" exactly those that
+  join it. Neither is given if no announcement stands before the change, or none after it.
+
+What's outstanding:
+
 - The open bookings are exactly the events with two or more dates, of which the latest hasn't passed.
+- The due preparations are exactly those that should have begun, for events whose latest date hasn't
+  passed.
 - The next observation is the 29th of the month before the first unannounced month whose evening
   may still be to come.
+- The missing decisions are exactly the months between that one and the nearest announced month
+  before it. Each is unannounced, and its evening has passed.
+
+## What's checked at run time
+
+Each time the book is read, its history and its projection are held to the 29-or-30 rule again. A
+book that breaks it is reported, and left as it is.
 
 ## What's only tested
 
-- Reading sheets and dates, the wording and order of all output, projected dates, and the lists of
-  due preparations and missing decisions.
-- That every date in an event's range can really happen.
+- **The text.** The notices, what's outstanding and the list of months are compared, byte for byte,
+  with a model that lists every way that eight months could go (src/model.tests). That is done
+  after each of a series of generated commands, so it also tests that a command passes on the right
+  values. The history and the error messages have examples only.
+- Reading sheets, dates and the command line, which sheets are refused, and today's date in Malaysia.
 - That the book reads back as it was saved, survives a crash or a full disk, and is safe from two
-  runs at once. Its history is also checked against the 29-or-30 rule each time it's read.
+  runs at once.
 - Size: a projection of 9,999 years, with 20,000 events and a century of announcements.
