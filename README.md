@@ -71,15 +71,15 @@ Announcements and the history:
 - Any other announcement or withdrawal adds one entry, with the month, dates, source or reason that
   it was given. It leaves the earlier entries, the other months, the events and the projection alone.
 - The book that a command saves still has all of the history that it read, and a file that can't be
-  read is never taken for a new book. `status`, `months` and `history` change no file. Turning the
-  book into JSON and back, and writing it to the disk, are only tested.
+  decoded is never taken for a new book. `status`, `months` and `history` change no file. Reading
+  and writing the file, and turning the book into JSON and back, are only tested.
 
 Ranges:
 
 - However the remaining months turn out, an event that's held falls within its range. That includes
   evening events, which are one civil day before the same date's daytime.
-- Every date in an event's range can really happen. "If the month has 30 days" is said just while
-  the month may have either length.
+- Every date in an event's range can really happen. "If the month has 30 days" is said only of a
+  30th, and just while the month may have either length.
 - A new announcement never adds a date to a range, and never alters a final date.
 
 Notices:
