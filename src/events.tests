@@ -32,3 +32,18 @@ test "a row with a mistake is refused" {
 
   expect read_sheet(headings + row) fails sheet.Mistake { .. }
 }
+
+test "other columns and empty rows are ignored, however they're written" {
+  iftar = "Iftar,1 Ramadan 1448,evening,1"
+  text = each(
+    ",,,\n{headings}{iftar}\n",
+    "{headings} \n{iftar}\n",
+    "{headings}{iftar}\n,,\n",
+    "name,date,time,preparation_days,Phone,Phone\n{iftar},012,013\n",
+    "name,date,time,preparation_days, , \n{iftar},,\n",
+    "name,date,time,preparation_days,a;b;c;d;e;f\n{iftar},hall;tent\n",
+    "No.,{headings}1,{iftar}\n2,,,,\n",
+  )
+
+  expect read_sheet(text) == read_sheet(headings + iftar)
+}
