@@ -30,7 +30,10 @@
 - Preparation is counted back from the earliest date of an event's range.
 - An event is known by its name, date and time together. Changing any of them removes one event and
   adds another, and a sheet that lists the same one twice is refused.
-- A sheet's headings may be in any order and either case. Other columns and empty rows are ignored.
+- A sheet's headings may be in any order and either case, and its cells may be separated by commas,
+  semicolons, tabs or bars. Other columns and empty rows are ignored, and so is a row that's empty
+  but for other columns. A needed heading that's given twice is refused, and so is a row that isn't
+  empty and has more or fewer cells than the headings.
 - A book that can't be read is reported, and never saved over.
 - Repeating a recorded announcement succeeds and changes nothing, not even its source.
 - Announcements may skip months and come in any order. If those on both sides leave a month just one
