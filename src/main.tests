@@ -191,6 +191,31 @@ test "status gives each event's dates, in order" with scenarios {
   })
 }
 
+test "an event on the last day is listed where it happens" with scenarios {
+  (syawal, order) = each(
+    ("2027-03-09", ["Tarawih", "Khatam", "Bubur"]),
+    ("2027-03-10", ["Khatam", "Tarawih", "Bubur"]),
+  )
+
+  with_tool(() => {
+    write_file(
+      "events.csv",
+      """
+        name,date,time,preparation_days
+        Khatam,29 Ramadan 1448,daytime,0
+        Bubur,30 Ramadan 1448,daytime,0
+        Tarawih,last Ramadan 1448,evening,0
+        """,
+    )
+
+    _ = output_of("events events.csv")
+    _ = output_of("announce Ramadan-1448 2027-02-08")
+    _ = output_of("announce Syawal-1448 {syawal}")
+    status = output_of("status")
+    expect status.lines().filter_map(line => line.strip_prefix("- ")?.cut(' ').0) == order
+  })
+}
+
 test "a sheet with a mistake leaves the events as they were" with scenarios {
   with_tool(() => {
     _ = output_of("events events.csv")
