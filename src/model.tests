@@ -94,7 +94,6 @@ pub table EventDay | word: Str | number: Int? {
 
 pub data ModelEvent { month: EventMonth, day: EventDay, is_evening: Bool }
 
-// In the order that they're printed.
 pub fn every_event() -> List<ModelEvent> {
   var events = List<ModelEvent>()
   for month in 1..=6 {
@@ -173,7 +172,22 @@ fn Model.days_of(self, event: ModelEvent) -> List<Int> {
   distinct(@futures.filter_map(starts => event.day_in(starts)))
 }
 
-fn Model.listed(self) -> List<ModelEvent> { every_event().filter(event => @events.has(event)) }
+// Puts each month's events in the order that they'd happen, if it's as long as it still can be. Those
+// that still wouldn't be held come last.
+fn Model.in_order(self) -> List<ModelEvent> {
+  futures = if @announced.is_empty() { futures_of(Map.of_pairs([(0, 0)])) } else { @futures }
+  var events = List<ModelEvent>()
+  for month in 1..=6 {
+    longest = futures.max_by(starts => starts[month + 1] - starts[month]) else panic("one fits")
+    events.append(every_event().filter(event => event.month == month).sorted_by(event => {
+      if event.day_in(longest) is some(day) { (day, event.is_evening) } else { (1000, false) }
+    }))
+  }
+
+  events
+}
+
+fn Model.listed(self) -> List<ModelEvent> { @in_order().filter(event => @events.has(event)) }
 
 fn Model.projected_day(self, event: ModelEvent) -> Int? {
   if not event.is_decided_by(@projected) { return none }
@@ -306,7 +320,7 @@ pub fn Model.report_since(self, before: Model) -> Text {
     changed.push(text)
   }
 
-  changed.append(every_event().filter_map(event => @changed_notice(event, before)))
+  changed.append(@in_order().filter_map(event => @changed_notice(event, before)))
   "{section("Changed notices", changed)}\n{@outstanding()}"
 }
 
