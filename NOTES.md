@@ -30,6 +30,8 @@
 - Preparation is counted back from the earliest date of an event's range.
 - An event is known by its name, date and time together. Changing any of them removes one event and
   adds another, and a sheet that lists the same one twice is refused.
+- Events are listed in the order that they happen, and then by name. For that, a month's `last` day
+  counts as its 30th until the month can only have 29 days.
 - A sheet's headings may be in any order and either case, and its cells may be separated by commas,
   semicolons, tabs or bars. Other columns and empty rows are ignored, and so is a row that's empty
   but for other columns. A needed heading that's given twice is refused, and so is a row that isn't

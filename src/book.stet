@@ -69,7 +69,7 @@ pub fn Book.new() -> Book { Book { announced: Calendar(), projection: Projection
 pub fn Book.events_in_order(self) -> List<Event> {
   claim is_permutation(result, @events.keys())
 
-  @events.keys().sorted_by(event => event.order())
+  @events.keys().sorted_by(event => event.order(@announced))
 }
 
 pub fn Book.dates_of(self, event: Event) -> Dates {

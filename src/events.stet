@@ -1,5 +1,6 @@
 // The events to prepare for, and the sheet that lists them.
 import csv
+import ./calendar { Calendar }
 import ./label { Label }
 import ./lunar
 import ./outlook { Time }
@@ -12,15 +13,15 @@ pub type PreparationDays = Int where 0 <= it <= 3_652_424
 
 pub type Events = Map<Event, PreparationDays>
 
-// Sorts events in the order that they happen.
-pub fn Event.order(self) -> (Int, Int, Int, Text) {
+// Sorts events in the order that they happen. A month is taken to have 30 days while it still may.
+pub fn Event.order(self, announced: Calendar) -> (Int, Int, Int, Text, Bool) {
   day = match @date.day {
     :numbered(number) => number
     :thirtieth => 30
-    :last => 31
+    :last => if outlook.must_be_short(announced, @date.month) { 29 } else { 30 }
   }
 
-  (@date.month.number, day, -@time.days_early, @name)
+  (@date.month.number, day, -@time.days_early, @name, @date.day is :last)
 }
 
 pub Event is Shown {

@@ -172,8 +172,8 @@ fn Model.days_of(self, event: ModelEvent) -> List<Int> {
   distinct(@futures.filter_map(starts => event.day_in(starts)))
 }
 
-// Puts each month's events in the order that they'd happen, if it's as long as it still can be. Those
-// that still wouldn't be held come last.
+// Puts each month's events in the order that they'd happen, if it's as long as it still can be.
+// Those that still wouldn't be held come last.
 fn Model.in_order(self) -> List<ModelEvent> {
   futures = if @announced.is_empty() { futures_of(Map.of_pairs([(0, 0)])) } else { @futures }
   var events = List<ModelEvent>()

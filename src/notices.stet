@@ -93,7 +93,7 @@ pub fn changed_events(before: Book, after: Book) -> List<Event> {
   var changed =
     after.events.keys().filter(event => of_event(before, event) != of_event(after, event))
   changed.append(before.events.keys().filter(event => not after.events.has(event)))
-  changed.sort_by(event => event.order())
+  changed.sort_by(event => event.order(after.announced))
   changed
 }
 

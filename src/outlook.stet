@@ -81,6 +81,11 @@ fn possible_dates(calendar: Calendar, date: lunar.Date, time: Time) -> Dates {
   }
 }
 
+// Whether the starts that are known leave the month only 29 days.
+pub fn must_be_short(calendar: Calendar, month: lunar.Month) -> Bool {
+  possible_dates(calendar, lunar.Date { month, day: :thirtieth }, :daytime) is :not_held
+}
+
 // The civil day of an event, if `truth` lists every month's first day. It's none if it isn't held.
 spec fn true_day(truth: [Int], date: lunar.Date, time: Time) -> Int? {
   start = try truth.get(date.month.number)
