@@ -42,7 +42,8 @@ The last of those prints this, among other things:
 
 Everything is kept in crescent.json, or in the file that `--book` names. `--today DATE` reports as
 of another day. The exit code is 1 for a refused entry or sheet, 2 for a wrong command line or a
-file that can't be read or saved, and 3 if the output was lost.
+file that can't be read or saved, and 3 if the output was lost. Changed notices are printed just
+once, so if the output was lost or a command was cut off, run `status` to see where things stand.
 
 Both sheets are CSV in UTF-8. A projection has the columns `month` and `first_day`. Events have:
 
@@ -58,9 +59,9 @@ Zulhijah. Muharram, Ramadhan and Zulhijjah are accepted too.
 
 ## What's proved
 
-These are about the dates that the program works out. **The proofs stop before the text:** they
-start once the command line and the files have been parsed, and end before anything is worded. They
-cover the calls that return, and don't rule out a panic.
+These are about the dates that the program works out. **The proofs don't cover a whole command.**
+Reading the input, handing it to the proved code, saving the result and printing it are only tested,
+and so is the order of each list. The proofs cover the calls that return, and don't rule out a panic.
 
 Announcements and the history:
 
@@ -86,11 +87,13 @@ Notices:
 
 - Every event has a notice, with its own preparation days, counted back from its earliest date.
 - A notice that isn't final has the date that the projection gives, if that lists the months which
-  decide it. A projection alters nothing else, and neither it nor an announcement alters a final
-  notice.
-- The events and months that are picked for changed notices are exactly those that differ.
+  decide it, and has the event's day. A projection alters nothing else, and neither it nor an
+  announcement alters a final notice.
+- The changed notices are for exactly the events whose notices differ, and the months whose starts
+  have become certain or final, or have stopped being so.
 - "Release" names exactly the dates that leave an event's range, and "Also hold" exactly those that
-  join it. Neither is given if no announcement stands before the change, or none after it.
+  join it. Neither is given for an event that's added or removed, or if no announcement stands
+  before the change, or none after it.
 
 What's outstanding:
 
@@ -112,7 +115,7 @@ book that breaks it is reported, and left as it is.
 - **The text.** The notices, what's outstanding and the list of months are compared, byte for byte,
   with a model that lists every way that eight months could go (src/model.tests). That is done
   after each of a series of generated commands, so it also tests that a command passes on the right
-  values. The history and the error messages have examples only.
+  values, and that events are listed in order. The history and the error messages have examples only.
 - Reading sheets, dates and the command line, which sheets are refused, and today's date in Malaysia.
 - That the book reads back as it was saved, survives a crash or a full disk, and is safe from two
   runs at once.
