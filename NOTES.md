@@ -13,6 +13,21 @@
   reason, and the history keeps both entries. That is the only way for a range to widen.
 - **What is a booking?** We count each event as one. A hall and a caterer with different preparation
   times are two events.
+- **Should changed notices be kept until they've been seen?** We print them once, after saving. If
+  that output is lost, or the command is killed just then, repeating it says "Changed notices: none".
+  `status` gives every notice as it stands, but not the "Release" and "Also hold" lines. To print
+  those again, the book would have to record what has been shown.
+- **Should "Release" be said of dates that the book no longer gives?** We say it only when an event
+  has dates both before and after a command. So a removed or moved event releases nothing. Nor does
+  withdrawing the only announcement, and the next one prints each range whole. She may then keep a
+  booking that she doesn't need. The alternative is to name the dates that were last given.
+- **Should every skipped month be named as having no decision?** We name only those between the next
+  observation and the nearest announced month before it. So once Syawal is announced, a skipped
+  Ramadan isn't named, though its events may still hold two dates. Naming them all would never stop
+  for a committee that announces only some months.
+- **Should dates that have passed leave a range?** We say no, since only an announcement narrows one.
+  So while a decision is overdue, a booking may say "Hold 3 days" when two have gone, and the next
+  observation may include an evening that has passed. The alternative is to show only what's to come.
 
 ## Rules that must always hold
 1. A month's start is final only when I've recorded its announcement. Neither the projection nor
@@ -43,13 +58,10 @@
 - Today is the date in Malaysia (UTC+8), wherever the program runs. `--today` changes what's
   reported, but never the date that an entry is stamped with.
 - The next observation is that of the first unannounced month whose evening may be today or later.
-  The months between it and the nearest announced month before it are named below it, as having no
-  decision yet. A month that was skipped before that one isn't named.
 - A booking is listed, with its whole range, until its latest date has passed. So is a preparation,
   from the day that it's due. An event with 0 preparation days has no preparation.
 - A projection may leave months out, but is refused if it lists one twice or needs a month of other
   than 29 or 30 days. It may disagree with the announcements, and notices then say so.
-- While no announcement stands, there are no dates to compare. So withdrawing the only one releases
-  nothing, and the next one prints each range whole, with no "Release" or "Also hold".
+- An event on a 30th has no projected date if the projection gives its month 29 days.
 - The history only grows. A withdrawal is one more entry, and is refused for a month that has no
   standing announcement.
