@@ -1,33 +1,13 @@
 # Notes
 
 ## Open questions about the spec
-- **May the projected calendar narrow a range?** We say no. A range that trusted the projection to
-  within a day would be shorter, but a surprise decision would then move it, and not only narrow it.
-  So a range grows by a day for each month since the last announcement, and the projected date is
-  shown beside it. Until one announcement is recorded, there are no ranges.
-- **Which evening is an evening event on?** We take the one that opens its lunar day, as in "malam
-  27 Rejab". That is the civil day before the daytime of the same lunar day.
-- **What becomes of an event on the 30th of a month that has 29 days?** We say that it isn't held.
-  An event that should move to the 29th is given as the month's `last` day.
-- **How is a mistyped announcement put right?** The spec doesn't say. It can be withdrawn, with a
-  reason, and the history keeps both entries. That is the only way for a range to widen.
-- **What is a booking?** We count each event as one. A hall and a caterer with different preparation
-  times are two events.
-- **Should changed notices be kept until they've been seen?** We print them once, after saving. If
-  that output is lost, or the command is killed just then, repeating it says "Changed notices: none".
-  `status` gives every notice as it stands, but not the "Release" and "Also hold" lines. To print
-  those again, the book would have to record what has been shown.
-- **Should "Release" be said of dates that the book no longer gives?** We say it only when an event
-  has dates both before and after a command. So a removed or moved event releases nothing. Nor does
-  withdrawing the only announcement, and the next one prints each range whole. She may then keep a
-  booking that she doesn't need. The alternative is to name the dates that were last given.
-- **Should every skipped month be named as having no decision?** We name only those between the next
-  observation and the nearest announced month before it. So once Syawal is announced, a skipped
-  Ramadan isn't named, though its events may still hold two dates. Naming them all would never stop
-  for a committee that announces only some months.
-- **Should dates that have passed leave a range?** We say no, since only an announcement narrows one.
-  So while a decision is overdue, a booking may say "Hold 3 days" when two have gone, and the next
-  observation may include an evening that has passed. The alternative is to show only what's to come.
+- **What if one sheet both moves an event and corrects its name?** Nothing then ties the new row to
+  the old one, so it counts as one event removed and another added. All of the old dates are
+  released, even one that the new event may fall on. Making the two changes in two sheets avoids it.
+- **What if an event moves to a date where one of that name was already listed?** Say that talks on
+  1 and 2 Syawal move to 2 and 3 Syawal. The row for 2 Syawal was already listed, so it plays no
+  part, and the booking for 1 Syawal is released even on a date that the talk on 2 Syawal may have.
+  That talk's own booking still holds the date.
 
 ## Rules that must always hold
 1. A month's start is final only when I've recorded its announcement. Neither the projection nor
@@ -37,11 +17,38 @@
 3. Whatever the committee goes on to decide, my event falls within the dates that I was told to
    hold.
 4. A new announcement can only narrow a range.
-5. An evening event is on the civil day before the daytime of its lunar day.
+5. An evening opens its lunar day, so an evening event is on the civil day before the daytime of its
+   lunar day.
 6. I'm told of every notice that changes, and of every coming booking that has two or more dates.
 7. Nothing that I've recorded is lost or rewritten, even by a crash or by two runs at once.
+8. If a command's change was saved, `changes` gives me its changed notices until a later command has
+   some, even if its output was lost or it was killed. It never gives notices of a change that
+   wasn't saved.
+9. When I move an event or correct its name, I'm never told to release a date that it may still fall
+   on.
 
 ## Other rules
+- The projection narrows no range. So a range grows by a day for each month from the nearest
+  announcement, and until one is recorded there are no ranges.
+- An event on the 30th of a month that has 29 days isn't held. One that should move to the 29th is
+  given as the month's `last` day.
+- A mistaken announcement is withdrawn, with a reason. That is the only way for a range to widen.
+- Withdrawing the only announcement releases nothing, and the next one prints each range whole.
+- Each event is one booking. A hall and a caterer with different preparation times are two events.
+- A skipped month stops being named as having no decision once a later one is announced.
+- Dates that have passed stay in a range, and so in what's to be held, released or observed.
+- A removed event releases the dates that it had, less each date of any event that the same sheet
+  adds with the same name, or with the same lunar date and time. Civil dates are compared, whether
+  daytime or evening, and events that were already listed play no part.
+- A removed event has no "Release" line if no date is left, if it had no dates, or if the latest
+  that it had is before today.
+- The book keeps the changed notices of the latest command that had any. `changes` says which
+  command that was, and prints them exactly as they were to be printed, whatever today is. A command
+  that's refused, or has no changed notices, leaves them alone.
+- If no changed notices are kept, as in a book from before `changes`, it prints only "Changed
+  notices: none." It alters no file, and with a missing or damaged book it fails as `status` does.
+- When `project`, `events`, `announce` or `withdraw` loses its output, the message for exit code 3
+  names `changes`.
 - Preparation is counted back from the earliest date of an event's range.
 - An event is known by its name, date and time together. Changing any of them removes one event and
   adds another, and a sheet that lists the same one twice is refused.
