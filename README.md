@@ -37,13 +37,17 @@ The last of those prints this, among other things:
 | `announce MONTH FIRST-DAY [--source TEXT]` | Records a decision. FIRST-DAY is the date of the month's first **daytime**, and not of the observation. |
 | `withdraw MONTH --reason TEXT` | Takes back an announcement that was entered wrongly. |
 | `status` | Prints every event's notice, the next observation, due preparations and open bookings. |
+| `changes` | Prints the latest changed notices again, and says which command they came from. |
 | `months` | Lists each month's start or range, beside its projected start. |
 | `history` | Lists every announcement and withdrawal. |
 
 Everything is kept in crescent.json, or in the file that `--book` names. `--today DATE` reports as
 of another day. The exit code is 1 for a refused entry or sheet, 2 for a wrong command line or a
-file that can't be read or saved, and 3 if the output was lost. Changed notices are printed just
-once, so if the output was lost or a command was cut off, run `status` to see where things stand.
+file that can't be read or saved, and 3 if the output was lost.
+
+If the output was lost or a command was cut off, run `changes`. **Only the latest changed notices are
+kept,** so do that before you enter anything else. A command that's refused, or has no changed
+notices, leaves the kept ones alone, and any other replaces them.
 
 Both sheets are CSV in UTF-8. A projection has the columns `month` and `first_day`. Events have:
 

@@ -4,7 +4,7 @@ import time
 import ./calendar { Calendar, Start }
 import ./civil
 import ./events { Event, Events }
-import ./label { Label }
+import ./label { Label, Lines }
 import ./lunar
 import ./outlook { Dates }
 import ./projection { Projection }
@@ -14,11 +14,18 @@ pub data Withdrawal { month: lunar.Month, reason: Label }
 pub type Action = announced(Announcement) | withdrawn(Withdrawal)
 pub data Entry { entered_on: time.Date, action: Action }
 
+// The command that changed some notices.
+pub type Cause = announcement(lunar.Month) | withdrawal(lunar.Month) | events | projection
+
+// The notices are kept as text, since what they said depended on the day and on the book before.
+pub data Changes { cause: Cause, notices: List<Lines> } where not notices.is_empty()
+
 pub type Book {
   pub readonly history: List<Entry> = [],
   pub readonly announced: Calendar,
   pub events: Events = Map(),
   pub projection: Projection,
+  pub latest_changes: Changes? = none,
 }
   // The calendar holds the announcements that stand in the history, and nothing else.
   claim every start: Start { @announced.starts.has(start) == stands(@history, start) }
@@ -121,8 +128,14 @@ pub fn Book.withdraw(edit self, withdrawal: Withdrawal, entered_on: time.Date) {
   @history.push(Entry { entered_on, action: :withdrawn(withdrawal) })
 }
 
-// The file holds only what was entered. The calendar is worked out again each time it's read.
-data Saved { history: List<Entry>, events: List<events.Row>, projection: List<projection.Row> }
+// The file doesn't hold the calendar, which is worked out again each time it's read.
+data Saved {
+  history: List<Entry>,
+  events: List<events.Row>,
+  projection: List<projection.Row>,
+  latest_changes: Changes?,
+}
+
 Saved is Json { is_saved = true }
 
 pub data Damaged { reason: Text }
@@ -132,6 +145,7 @@ pub fn Book.encode(self) -> Text {
     history: @history,
     events: events.to_rows(@events),
     projection: @projection.to_rows(),
+    latest_changes: @latest_changes,
   }
 
   json.pretty(json.encode(saved)) + "\n"
@@ -147,6 +161,7 @@ fn restore(saved: Saved) -> Book {
   claim if succeeds { result.history == saved.history }
 
   var book = Book()
+  book.latest_changes = saved.latest_changes
   book.events = events.from_rows(saved.events) catch e { fail Damaged { reason: e.reason } }
   book.projection = projection.from_rows(saved.projection) catch e {
     fail Damaged { reason: e.reason }

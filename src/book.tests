@@ -28,14 +28,16 @@ test "a book reads back as it was saved" (
   expect (read.history, read.announced, read.events) == (book.history, book.announced, book.events)
 }
 
-test "a source, a reason, any date and the projection read back too" (
+test "a source, a reason, any date, the projection and kept notices read back too" (
   announcement: Announcement,
   reason: Label,
   announced_on: time.Date,
   withdrawn_on: time.Date,
   projected: projection.Row,
+  cause: Cause,
 ) {
   var book = Book()
+  book.latest_changes = Changes { cause, notices: ["{reason}\n  {reason}", "{reason}"] }
   book.projection = projection.from_rows([projected])
   book.announce(announcement, announced_on)
   book.withdraw(Withdrawal { month: announcement.month, reason }, withdrawn_on)

@@ -3,7 +3,7 @@ import cli
 import io
 import system
 import time
-import ./book { Announcement, Book, Withdrawal }
+import ./book { Announcement, Book, Cause, Withdrawal }
 import ./civil
 import ./events
 import ./label { Label }
@@ -26,6 +26,7 @@ type Command =
   | announce(month: lunar.Month, first_day: time.Date, Announce)  // record an official decision
   | withdraw(month: lunar.Month, Withdraw)  // take back a mistaken announcement
   | status  // print every notice, and what is outstanding
+  | changes  // print the latest changed notices again
   | months  // list the announced and projected months
   | history  // list all that was recorded
 
@@ -55,7 +56,9 @@ claim never uses files except [files.read, storage.change]
 fn date_in_malaysia() -> time.Date { time.date(Clock.now() + 8h) }
 
 fn run(options: Options) -> Text {
-  claim if options.command is :status | :months | :history { storage.change never called }
+  claim if options.command is :status | :changes | :months | :history {
+    storage.change never called
+  }
 
   path: Path = options.book?.path() else "crescent.json"
   now = date_in_malaysia()
@@ -63,24 +66,27 @@ fn run(options: Options) -> Text {
   match options.command {
     :project(file) => {
       projected = projection.read_sheet(io.read_text(file.path()))
-      describe(storage.change(path, (edit book) => book.projection = projected), today)
+      describe(storage.change(path, :projection, (edit book) => book.projection = projected), today)
     }
     :events(file) => {
       listed = events.read_sheet(io.read_text(file.path()))
-      describe(storage.change(path, (edit book) => book.events = listed), today)
+      describe(storage.change(path, :events, (edit book) => book.events = listed), today)
     }
     :announce(month, first_day, announce) => {
       announcement = Announcement { month, first_day, source: announce.source }
-      describe(storage.change(path, (edit book) => book.announce(announcement, now)), today)
+      cause = Cause.announcement(month)
+      describe(storage.change(path, cause, (edit book) => book.announce(announcement, now)), today)
     }
     :withdraw(month, withdraw) => {
       withdrawal = Withdrawal { month, reason: withdraw.reason }
-      describe(storage.change(path, (edit book) => book.withdraw(withdrawal, now)), today)
+      cause = Cause.withdrawal(month)
+      describe(storage.change(path, cause, (edit book) => book.withdraw(withdrawal, now)), today)
     }
     :status => {
       book = storage.load(path)
       "{report.all_notices(book)}\n{report.outstanding(book, today)}"
     }
+    :changes => report.latest_changes(storage.load(path))
     :months => report.months(storage.load(path))
     :history => report.history(storage.load(path))
   }
@@ -88,7 +94,7 @@ fn run(options: Options) -> Text {
 
 fn describe(change: storage.Change, today: civil.Day) -> Text {
   opening = if change.is_new_book { "Started a new book.\n\n" } else { "" }
-  notices = report.changed_notices(change.before, change.after)
+  notices = report.changed_section(change.notices)
   "{opening}{notices}\n{report.outstanding(change.after, today)}"
 }
 

@@ -19,6 +19,8 @@ const projection_sheet = """
   Syawal 1448,2027-03-10
   """
 
+const no_changes = "Changed notices: none.\n"
+
 // It's noon in Malaysia on 2027-01-09, the first day of Syaaban 1448.
 fn with_tool(scene: fn()) {
   scenarios.run(
@@ -118,7 +120,11 @@ test "a missing book is reported, and --book names another" with scenarios {
     expect output_of("--book other.json announce 1448-08 2027-01-09")
       .starts_with("Started a new book.")
     expect output_of("history --book other.json").contains("Syaaban 1448")
-    expect_refusal("history", "crescent.json: no such file or folder", exit_code: 2)
+    expect_refusal(
+      each("history", "changes"),
+      "crescent.json: no such file or folder",
+      exit_code: 2,
+    )
   })
 }
 
@@ -132,11 +138,13 @@ test "a damaged book is never saved over" with scenarios {
       good.first_bytes(60),
       good.replace("02-08", "02-18"),
       good.replace("02-08", "01-09").replace("Ramadan", "Syaaban"),
+      good.replace("Start of", `\u001b[2J`),
     )
 
     write_file("crescent.json", damaged)
     result = run_command("announce Syawal-1448 2027-03-10")
     expect result.exit_code == 2 and result.stderr.starts_with("crescent: the book is damaged: ")
+    expect run_command("status") == result and run_command("changes") == result
     expect read_file("crescent.json") == damaged
   })
 }
@@ -427,6 +435,117 @@ test "withdrawing the only announcement releases no date" with scenarios {
   })
 }
 
+// This was saved by a version that kept no changed notices.
+const older_book = """
+  \{
+    "history": [
+      \{
+        "entered_on": "2027-01-09",
+        "action": \{"announced": \{"month": "Syaaban 1448", "first_day": "2027-01-09"}}
+      }
+    ],
+    "events": [
+      \{"name": "First tarawih", "date": "1 Ramadan 1448", "time": "evening", "preparation_days": 7},
+      \{"name": "Nuzul lecture", "date": "17 Ramadan 1448", "time": "evening", "preparation_days": 0},
+      \{"name": "Last iftar supplies", "date": "last Ramadan 1448", "time": "daytime", "preparation_days": 3},
+      \{"name": "Raya open house", "date": "1 Syawal 1448", "time": "daytime", "preparation_days": 30},
+      \{"name": "Raya tent", "date": "1 Syawal 1448", "time": "daytime", "preparation_days": 0}
+    ],
+    "projection": []
+  }
+  """
+
+test "changes prints an announcement's notices again, even after a repeat" with scenarios {
+  changed = """
+    Changed notices:
+    - Start of Ramadan 1448
+      Final: Mon 2027-02-08, beginning at sunset on Sun 2027-02-07.
+    - First tarawih (evening of 1 Ramadan 1448)
+      Final: the evening of Sun 2027-02-07.
+      Prepare from Sun 2027-01-31.
+      Release Sat 2027-02-06.
+    - Nuzul lecture (evening of 17 Ramadan 1448)
+      Final: the evening of Tue 2027-02-23.
+      Release Mon 2027-02-22.
+    - Last iftar supplies (last Ramadan 1448)
+      Not final: Mon 2027-03-08 or Tue 2027-03-09.
+      Prepare from Fri 2027-03-05.
+      Release Sun 2027-03-07.
+    - Raya open house (1 Syawal 1448)
+      Not final: Tue 2027-03-09 or Wed 2027-03-10.
+      Prepare from Sun 2027-02-07.
+      Release Mon 2027-03-08.
+    - Raya tent (1 Syawal 1448)
+      Not final: Tue 2027-03-09 or Wed 2027-03-10.
+      Release Mon 2027-03-08.
+
+    """
+
+  outstanding = """
+    Next observation: the evening of Mon 2027-03-08, for Syawal 1448.
+
+    Preparations due:
+    - First tarawih (evening of 1 Ramadan 1448)
+
+    Bookings that must hold two or more dates:
+    - Last iftar supplies (last Ramadan 1448)
+      Hold 2 days: Mon 2027-03-08 and Tue 2027-03-09.
+    - Raya open house (1 Syawal 1448)
+      Hold 2 days: Tue 2027-03-09 and Wed 2027-03-10.
+    - Raya tent (1 Syawal 1448)
+      Hold 2 days: Tue 2027-03-09 and Wed 2027-03-10.
+
+    """
+
+  with_tool(() => {
+    write_file("crescent.json", older_book)
+    expect output_of("changes --today 2027-02-06") == no_changes
+    expect read_file("crescent.json") == older_book
+
+    announce = "announce Ramadan-1448 2027-02-08 --today 2027-02-06"
+    expect output_of(announce) == "{changed}\n{outstanding}"
+    expect output_of(announce) == "{no_changes}\n{outstanding}"
+    expect output_of("changes --today 2027-02-06")
+      == "From the announcement of Ramadan 1448.\n\n{changed}"
+  })
+}
+
+test "only a command that has changed notices replaces the kept ones" with scenarios {
+  with_tool(() => {
+    _ = output_of("project projection.csv")
+    expect output_of("changes") == no_changes
+
+    _ = output_of("announce Syaaban-1448 2027-01-09")
+    kept = output_of("changes")
+    expect kept.starts_with(
+      "From the announcement of Syaaban 1448.\n\nChanged notices:\n- Start of"
+    )
+
+    // With no events, another projection is saved, but changes no notice.
+    write_file("projection.csv", projection_sheet.replace("03-10", "03-09"))
+    expect output_of("project projection.csv").starts_with(no_changes)
+    expect run_command("announce Ramadan-1448 2027-02-09").exit_code == 1
+    expect run_command("events projection.csv").exit_code == 1
+    expect output_of("changes") == kept
+
+    _ = output_of("withdraw Syaaban-1448 --reason mistyped")
+    expect output_of("changes") == """
+      From the withdrawal of Syaaban 1448.
+
+      Changed notices:
+      - Start of Syaaban 1448
+        Not final: no longer certain.
+
+      """
+
+    _ = output_of("events events.csv")
+    expect output_of("changes").starts_with("From the events sheet.\n\nChanged notices:\n- First")
+    write_file("projection.csv", projection_sheet)
+    _ = output_of("project projection.csv")
+    expect output_of("changes").starts_with("From the projection.\n\nChanged notices:\n- Khatam")
+  })
+}
+
 // The model counts days by hand, and shares no code with the program.
 test "each evening ends up on its civil day, whatever the committee decides" with scenarios {
   lengths = [each(29, 30), each(29, 30)]
@@ -507,6 +626,15 @@ fn take_step(edit expected: Model, step: Step) -> (Text, Bool) {
   }
 }
 
+fn cause_of(step: Step) -> Text {
+  match step {
+    :announce(month, _) => "the announcement of {model.month_name(month)}"
+    :withdraw(month) => "the withdrawal of {model.month_name(month)}"
+    :project(_, _) => "the projection"
+    :set_event(_, _) | :look_on(_) => "the events sheet"
+  }
+}
+
 // Starts with an event of every kind in every month, and compares each byte that's printed.
 fn expect_as_modeled(today: Today, steps: [Step]) {
   var expected = Model { today }
@@ -514,12 +642,15 @@ fn expect_as_modeled(today: Today, steps: [Step]) {
   with_tool(() => {
     write_file("events.csv", expected.events_sheet())
     _ = output_of("events events.csv")
+    var kept = "From the events sheet.\n\n{expected.changes_since(Model { today })}"
     for step in steps {
       before = copy expected
       (command, is_accepted) = take_step(edit expected, step)
       as_of = "--today {model.date(expected.today)}"
       if is_accepted {
         expect output_of("{command} {as_of}") == expected.report_since(before)
+        changes = expected.changes_since(before)
+        if changes != no_changes { kept = "From {cause_of(step)}.\n\n{changes}" }
       } else {
         result = run_command(command)
         expect (result.exit_code, result.stdout) == (1, "")
@@ -527,6 +658,7 @@ fn expect_as_modeled(today: Today, steps: [Step]) {
 
       expect output_of("status {as_of}") == expected.status()
       expect output_of("months") == expected.months()
+      expect output_of("changes {as_of}") == kept
     }
   })
 }
@@ -574,7 +706,7 @@ table Writer  | arguments: Str {
   later_month | "announce Syawal-1448 2027-03-10"
 }
 
-const readers: List<Text> = ["history", "status", "months"]
+const readers: List<Text> = ["history", "status", "months", "changes"]
 
 test "two commands at once act as if one ran after the other" (first: Writer, second: Writer)
     with scenarios {

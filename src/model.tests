@@ -309,6 +309,10 @@ fn Model.month_notice(self, month: Int) -> Text {
 
 // What a command prints when it has changed the book from `before` to this.
 pub fn Model.report_since(self, before: Model) -> Text {
+  "{@changes_since(before)}\n{@outstanding()}"
+}
+
+pub fn Model.changes_since(self, before: Model) -> Text {
   var changed = List<Text>()
   for month in 0..8 {
     if @month_notice(month) == before.month_notice(month) { continue }
@@ -321,7 +325,7 @@ pub fn Model.report_since(self, before: Model) -> Text {
   }
 
   changed.append(@in_order().filter_map(event => @changed_notice(event, before)))
-  "{section("Changed notices", changed)}\n{@outstanding()}"
+  section("Changed notices", changed)
 }
 
 fn Model.changed_notice(self, event: ModelEvent, before: Model) -> Text? {

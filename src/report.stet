@@ -4,6 +4,7 @@ import ./agenda
 import ./book { Book }
 import ./civil { Range, day_text }
 import ./events { Event }
+import ./label { Lines }
 import ./lunar { MonthNumber }
 import ./notices { Notice }
 import ./outlook { Dates }
@@ -12,12 +13,26 @@ pub fn all_notices(book: Book) -> Text {
   section("Notices", notices.all(book).map(((event, notice)) => event_notice(event, notice)))
 }
 
-pub fn changed_notices(before: Book, after: Book) -> Text {
+pub fn changed_notices(before: Book, after: Book) -> List<Lines> {
   months = notices.changed_months(before, after).map(month => month_notice(after, month))
   events = notices.changed_events(before, after).map(
     event => changed_notice(event, notices.of_event(before, event), notices.of_event(after, event))
   )
-  section("Changed notices", months + events)
+  months + events
+}
+
+pub fn changed_section(changed: [Lines]) -> Text { section("Changed notices", changed) }
+
+pub fn latest_changes(book: Book) -> Text {
+  changes = book.latest_changes else return changed_section([])
+  cause = match changes.cause {
+    :announcement(month) => "the announcement of {month}"
+    :withdrawal(month) => "the withdrawal of {month}"
+    :events => "the events sheet"
+    :projection => "the projection"
+  }
+
+  "From {cause}.\n\n{changed_section(changes.notices)}"
 }
 
 // The part that ends both the status and the report of a change.
@@ -60,7 +75,7 @@ fn section(title: Str, items: [Text]) -> Text {
   "{title}:\n" + items.map(item => "- {item}\n").join("")
 }
 
-fn month_notice(book: Book, month: MonthNumber) -> Text {
+fn month_notice(book: Book, month: MonthNumber) -> Lines {
   certainty = book.announced.certainty(month)
   var text = "Start of {lunar.month_name(month)}\n  " + match certainty {
     :recorded(day) => "Final: {day_text(day)}, beginning at sunset on {day_text(day - 1)}."
@@ -78,7 +93,7 @@ fn month_notice(book: Book, month: MonthNumber) -> Text {
   text
 }
 
-fn changed_notice(event: Event, before: Notice?, after: Notice?) -> Text {
+fn changed_notice(event: Event, before: Notice?, after: Notice?) -> Lines {
   now = after else return "{event}\n  Removed from the events."
   var text = event_notice(event, now)
   was = before else return text

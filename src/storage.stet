@@ -1,20 +1,25 @@
 // Keeps the book in one file.
 import io
-import ./book { Book }
+import ./book { Book, Cause, Changes }
+import ./label { Lines }
+import ./report
 
 pub fn load(path: Path) -> Book { book.decode(io.read(path)) }
 
-pub data Change { before: Book, after: Book, is_new_book: Bool }
+pub data Change { after: Book, notices: List<Lines>, is_new_book: Bool }
 
-// Every command that saves goes through here. Runs take turns, and the file is replaced whole.
-pub fn change<E>(path: Path, apply: readonly fn(edit Book) fails E) -> Change {
+// Every command that saves goes through here. Runs take turns, and the file is replaced whole, so
+// a change and its notices are saved together or not at all.
+pub fn change<E>(path: Path, cause: Cause, apply: readonly fn(edit Book) fails E) -> Change {
   var made: Change? = none
   io.update(path, contents => {
     before = open(contents)
     var after = copy before
     apply(edit after)
+    notices = report.changed_notices(before, after)
+    if not notices.is_empty() { after.latest_changes = Changes { cause, notices } }
     encoded = after.encode()
-    made = Change { before, after, is_new_book: contents is none }
+    made = Change { after, notices, is_new_book: contents is none }
     encoded.into_bytes()
   })
 
