@@ -30,6 +30,13 @@ type Command =
   | months  // list the announced and projected months
   | history  // list all that was recorded
 
+fn Command.saves(self) -> Bool {
+  match self {
+    :project(_) | :events(_) | :announce(_, _, _) | :withdraw(_, _) => true
+    :status | :changes | :months | :history => false
+  }
+}
+
 data Announce {
   source: Label?,  // who announced it, or where
 }
@@ -114,7 +121,13 @@ fn main() -> u8 {
   }
 
   io.with_stdout(add => add(output)) catch e {
-    return complain(3, "any change was saved, but the output was lost: {e.text()}")
+    advice = if options.command.saves() {
+      ". Run `changes` for the latest changed notices"
+    } else {
+      ""
+    }
+
+    return complain(3, "any change was saved, but the output was lost: {e.text()}{advice}")
   }
 
   0
