@@ -42,6 +42,37 @@ pub fn Range.without(self, other: Range) -> List<Range> {
   parts
 }
 
+// Any number of days. They're kept as ranges that are in order and don't overlap, so that those
+// near a given day can be found without a look at the rest.
+pub type Days { ranges: List<Range> }
+
+pub fn Days.of(ranges: [Range]) -> Days {
+  var merged = List<Range>()
+  for range in ranges.sorted_by(range => range.earliest) {
+    if merged.last() is some(last) and range.earliest <= last.latest {
+      merged[merged.size - 1] = Range { ..last, latest: max(last.latest, range.latest) }
+    } else {
+      merged.push(range)
+    }
+  }
+
+  Days { ranges: merged }
+}
+
+// Returns the unbroken runs of this range's days that aren't among `days`, in order.
+pub fn Range.outside(self, days: Days) -> List<Range> {
+  var parts = List<Range>(), from = @earliest
+  first = days.ranges.partition_point(other => other.latest < @earliest)
+  for other in days.ranges[first..] {
+    if other.earliest > @latest { break }
+    if Range.of_ends(from, other.earliest - 1) is some(part) { parts.push(part) }
+    from = other.latest + 1
+  }
+
+  if Range.of_ends(from, @latest) is some(part) { parts.push(part) }
+  parts
+}
+
 pub Range is Shown {
   fn text(self) -> Text { @joined_by("or") }
 }
