@@ -57,6 +57,12 @@ Both sheets are CSV in UTF-8. A projection has the columns `month` and `first_da
   so it's on the civil day before that day's daytime.
 - `preparation_days`, which may be 0
 
+When a new sheet leaves an event out, you're told to release its dates, unless they have all passed.
+That leaves out each date of any event that the same sheet adds with the same name, or with the same
+lunar date and time. So a move from 9 or 10 March to 10 or 11 March releases only the 9th, and
+correcting a name releases nothing. Do those in separate sheets, since an event whose name and date
+both change counts as another event.
+
 A month is written as `Ramadan 1448`, `Ramadan-1448` or `1448-09`. The names are Muharam, Safar,
 Rabiulawal, Rabiulakhir, Jamadilawal, Jamadilakhir, Rejab, Syaaban, Ramadan, Syawal, Zulkaedah and
 Zulhijah. Muharram, Ramadhan and Zulhijjah are accepted too.
@@ -96,8 +102,8 @@ Notices:
 - The changed notices are for exactly the events whose notices differ, and the months whose starts
   have become certain or final, or have stopped being so.
 - "Release" names exactly the dates that leave an event's range, and "Also hold" exactly those that
-  join it. Neither is given for an event that's added or removed, or if no announcement stands
-  before the change, or none after it.
+  join it. That's for an event that's listed both before and after a change, and neither is given if
+  no announcement stands before it, or none after it.
 
 What's outstanding:
 

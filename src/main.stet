@@ -73,21 +73,19 @@ fn run(options: Options) -> Text {
   match options.command {
     :project(file) => {
       projected = projection.read_sheet(io.read_text(file.path()))
-      describe(storage.change(path, :projection, (edit book) => book.projection = projected), today)
+      enter(path, :projection, today, (edit book) => book.projection = projected)
     }
     :events(file) => {
       listed = events.read_sheet(io.read_text(file.path()))
-      describe(storage.change(path, :events, (edit book) => book.events = listed), today)
+      enter(path, :events, today, (edit book) => book.events = listed)
     }
     :announce(month, first_day, announce) => {
       announcement = Announcement { month, first_day, source: announce.source }
-      cause = Cause.announcement(month)
-      describe(storage.change(path, cause, (edit book) => book.announce(announcement, now)), today)
+      enter(path, :announcement(month), today, (edit book) => book.announce(announcement, now))
     }
     :withdraw(month, withdraw) => {
       withdrawal = Withdrawal { month, reason: withdraw.reason }
-      cause = Cause.withdrawal(month)
-      describe(storage.change(path, cause, (edit book) => book.withdraw(withdrawal, now)), today)
+      enter(path, :withdrawal(month), today, (edit book) => book.withdraw(withdrawal, now))
     }
     :status => {
       book = storage.load(path)
@@ -99,7 +97,14 @@ fn run(options: Options) -> Text {
   }
 }
 
-fn describe(change: storage.Change, today: civil.Day) -> Text {
+// Saves a change to the book, and returns what's to be printed about it.
+fn enter<E>(
+  path: Path,
+  cause: Cause,
+  today: civil.Day,
+  apply: readonly fn(edit Book) fails E,
+) -> Text {
+  change = storage.change(path, cause, today, apply)
   opening = if change.is_new_book { "Started a new book.\n\n" } else { "" }
   notices = report.changed_section(change.notices)
   "{opening}{notices}\n{report.outstanding(change.after, today)}"

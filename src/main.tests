@@ -38,6 +38,10 @@ fn set_clock(moment: Str) {
   move_clock((time.parse(moment) else panic("that's a time")) - Clock.now())
 }
 
+fn write_events(rows: [Text]) {
+  write_file("events.csv", "name,date,time,preparation_days\n{rows.join("\n")}")
+}
+
 // Runs a command that has to succeed, and returns what it prints.
 fn output_of(command: Str) -> Text {
   result = run_command(command)
@@ -546,6 +550,113 @@ test "only a command that has changed notices replaces the kept ones" with scena
   })
 }
 
+test "removed events release their dates, and changes gives them months later" with scenarios {
+  changed = """
+    Changed notices:
+    - First tarawih (evening of 1 Ramadan 1448)
+      Removed from the events.
+    - Nuzul lecture (evening of 17 Ramadan 1448)
+      Removed from the events.
+      Release Tue 2027-02-23.
+    - Last iftar (last Ramadan 1448)
+      Not final: Mon 2027-03-08 or Tue 2027-03-09.
+      Prepare from Fri 2027-03-05.
+    - Last iftar supplies (last Ramadan 1448)
+      Removed from the events.
+    - Raya open house (1 Syawal 1448)
+      Removed from the events.
+      Release Tue 2027-03-09.
+    - Raya tent (1 Syawal 1448)
+      Removed from the events.
+      Release Tue 2027-03-09 and Wed 2027-03-10.
+    - Raya open house (2 Syawal 1448)
+      Not final: Wed 2027-03-10 or Thu 2027-03-11.
+      Prepare from Mon 2027-02-08.
+
+    """
+
+  outstanding = """
+    Next observation: the evening of Mon 2027-03-08, for Syawal 1448.
+
+    Preparations due:
+    - Raya open house (2 Syawal 1448)
+
+    Bookings that must hold two or more dates:
+    - Last iftar (last Ramadan 1448)
+      Hold 2 days: Mon 2027-03-08 and Tue 2027-03-09.
+    - Raya open house (2 Syawal 1448)
+      Hold 2 days: Wed 2027-03-10 and Thu 2027-03-11.
+
+    """
+
+  with_tool(() => {
+    write_file("crescent.json", older_book)
+    _ = output_of("announce Ramadan-1448 2027-02-08 --today 2027-02-06")
+    write_events([
+      "Last iftar,last Ramadan 1448,daytime,3",
+      "Raya open house,2 Syawal 1448,daytime,30",
+    ])
+    expect output_of("events events.csv --today 2027-02-10") == "{changed}\n{outstanding}"
+
+    refused = run_command("announce Syawal-1448 2027-03-11 --today 2027-03-08")
+    expect (refused.exit_code, refused.stdout) == (1, "")
+    expect output_of("changes --today 2027-06-01") == "From the events sheet.\n\n{changed}"
+  })
+}
+
+// Replaces the rows `was` with `now`, and returns the lines that release dates.
+fn releases(was: [Text], now: [Text], today: Str = "2027-01-09") -> List<Text> {
+  write_events(was.map(row => "{row},0"))
+  _ = output_of("events events.csv")
+  write_events(now.map(row => "{row},0"))
+  output = output_of("events events.csv --today {today}")
+  output.lines().filter_map(line => line.strip_prefix("  Release ").map(dates => "{dates}"))
+}
+
+test "a removed event keeps the dates of added events that are like it" with scenarios {
+  with_tool(() => {
+    _ = output_of("announce Ramadan-1448 2027-02-08")
+    first = "Talk,1 Syawal 1448,daytime"
+    second = "Talk,2 Syawal 1448,daytime"
+    both_days = "Tue 2027-03-09 and Wed 2027-03-10."
+    expect releases([first], []) == [both_days]
+    expect releases([first], [second]) == ["Tue 2027-03-09."]
+    expect releases([first], ["Lecture,1 Syawal 1448,daytime"]).is_empty()
+    expect releases([first], [second, "Talk,last Ramadan 1448,daytime"]).is_empty()
+
+    // Civil dates are compared, whether daytime or evening.
+    expect releases([first], ["Talk,1 Syawal 1448,evening"]) == ["Wed 2027-03-10."]
+    expect releases([first], ["Talk,2 Syawal 1448,evening"]).is_empty()
+
+    // These are other events, or were already listed.
+    expect releases([first], ["Lecture,1 Syawal 1448,evening"]) == [both_days]
+    expect releases([first], ["Lecture,2 Syawal 1448,daytime"]) == [both_days]
+    expect releases([first, second], [second]) == [both_days]
+    expect releases([first, "Tent,1 Syawal 1448,daytime"], [first]) == [both_days]
+  })
+}
+
+test "a removed event releases nothing if it had no dates, or all have passed" with scenarios {
+  with_tool(() => {
+    first = "Talk,1 Syawal 1448,daytime"
+    thirtieth = "Talk,30 Ramadan 1448,daytime"
+    expect releases([first], []).is_empty()
+
+    _ = output_of("announce Ramadan-1448 2027-02-08")
+    expect releases([thirtieth], []) == ["Tue 2027-03-09."]
+    expect releases([first], [], today: "2027-03-10") == ["Tue 2027-03-09 and Wed 2027-03-10."]
+    expect releases([first], [], today: "2027-03-11").is_empty()
+
+    // It's the event's latest date that counts, and not the latest one that's released.
+    expect releases([first], ["Talk,2 Syawal 1448,daytime"], today: "2027-03-10")
+      == ["Tue 2027-03-09."]
+
+    _ = output_of("announce Syawal-1448 2027-03-09")
+    expect releases([thirtieth], []).is_empty()
+    expect releases([first], [thirtieth]) == ["Tue 2027-03-09."]
+  })
+}
+
 // The model counts days by hand, and shares no code with the program.
 test "each evening ends up on its civil day, whatever the committee decides" with scenarios {
   lengths = [each(29, 30), each(29, 30)]
@@ -638,7 +749,7 @@ fn cause_of(step: Step) -> Text {
 // Starts with an event of every kind in every month, and compares each byte that's printed.
 fn expect_as_modeled(today: Today, steps: [Step]) {
   var expected = Model { today }
-  for index, event in model.every_event() { expected.events[event] = [0, 1, 20][index % 3] }
+  for index, event in model.every_event(:talk) { expected.events[event] = [0, 1, 20][index % 3] }
   with_tool(() => {
     write_file("events.csv", expected.events_sheet())
     _ = output_of("events events.csv")
@@ -681,6 +792,28 @@ test "it agrees as a gap between announcements is filled and opened again" with 
     :withdraw(2),
     :withdraw(3),
   ])
+}
+
+// A step changes one event at a time, so it never moves or renames one.
+test "it agrees as one sheet replaces another" (
+  today: Today,
+  announced: (AnnouncedMonth, Slip),
+  was: List<ModelEvent>,
+  now: List<ModelEvent>,
+) with scenarios {
+  set_time_limit(120s)
+  var expected = Model { today }
+  with_tool(() => {
+    _ = output_of(take_step(edit expected, :announce(announced.0, announced.1)).0)
+    for listed in [was, now] {
+      before = copy expected
+      expected.events = Map()
+      for event in listed { expected.events[event] = 0 }
+      write_file("events.csv", expected.events_sheet())
+      expect output_of("events events.csv --today {model.date(today)}")
+        == expected.report_since(before)
+    }
+  })
 }
 
 test "dates at the ends of both calendars are reported" with scenarios {

@@ -92,13 +92,18 @@ pub table EventDay | word: Str | number: Int? {
   last             | "last"    | none
 }
 
-pub data ModelEvent { month: EventMonth, day: EventDay, is_evening: Bool }
+pub table EventName | word: Str {
+  feast             | "Feast"
+  talk              | "Talk"
+}
 
-pub fn every_event() -> List<ModelEvent> {
+pub data ModelEvent { name: EventName, month: EventMonth, day: EventDay, is_evening: Bool }
+
+pub fn every_event(name: EventName) -> List<ModelEvent> {
   var events = List<ModelEvent>()
   for month in 1..=6 {
     for day in EventDay.all {
-      for is_evening in [true, false] { events.push(ModelEvent { month, day, is_evening }) }
+      for is_evening in [true, false] { events.push(ModelEvent { name, month, day, is_evening }) }
     }
   }
 
@@ -108,7 +113,7 @@ pub fn every_event() -> List<ModelEvent> {
 fn ModelEvent.lunar_date(self) -> Text { "{@day.word} {month_names[@month]}" }
 
 fn ModelEvent.title(self) -> Text {
-  "Talk ({if @is_evening { "evening of " } else { "" }}{@lunar_date()})"
+  "{@name.word} ({if @is_evening { "evening of " } else { "" }}{@lunar_date()})"
 }
 
 // Returns none if the month turns out too short.
@@ -156,7 +161,8 @@ pub fn Model.events_sheet(self) -> Text {
   "name,date,time,preparation_days\n"
     + @events
       .map((event, days) => {
-        "Talk,{event.lunar_date()},{if event.is_evening { "evening" } else { "daytime" }},{days}\n"
+        time = if event.is_evening { "evening" } else { "daytime" }
+        "{event.name.word},{event.lunar_date()},{time},{days}\n"
       })
       .join("")
 }
@@ -173,14 +179,16 @@ fn Model.days_of(self, event: ModelEvent) -> List<Int> {
 }
 
 // Puts each month's events in the order that they'd happen, if it's as long as it still can be.
-// Those that still wouldn't be held come last.
+// Those that still wouldn't be held come last, and those that happen together go by name.
 fn Model.in_order(self) -> List<ModelEvent> {
   futures = if @announced.is_empty() { futures_of(Map.of_pairs([(0, 0)])) } else { @futures }
   var events = List<ModelEvent>()
   for month in 1..=6 {
     longest = futures.max_by(starts => starts[month + 1] - starts[month]) else panic("one fits")
-    events.append(every_event().filter(event => event.month == month).sorted_by(event => {
-      if event.day_in(longest) is some(day) { (day, event.is_evening) } else { (1000, false) }
+    by_name = every_event(:feast) + every_event(:talk)
+    events.append(by_name.filter(event => event.month == month).sorted_by(event => {
+      day = event.day_in(longest) else if event.is_evening { 1000 } else { 1001 }
+      (day, event.is_evening)
     }))
   }
 
@@ -328,10 +336,26 @@ pub fn Model.changes_since(self, before: Model) -> Text {
   section("Changed notices", changed)
 }
 
+fn Model.removal_notice(self, event: ModelEvent, before: Model) -> Text {
+  text = "{event.title()}\n  Removed from the events."
+  var days = before.days_of(event)
+  if days.all(day => day < @today) { return text }
+  for other, _ in @events {
+    is_alike = other.name == event.name
+      or (other.lunar_date() == event.lunar_date() and other.is_evening == event.is_evening)
+    if is_alike and not before.events.has(other) {
+      needed = @days_of(other)
+      days.retain(day => not needed.has(day))
+    }
+  }
+
+  if days.is_empty() { text } else { "{text}\n  Release {days_text(days, "and")}." }
+}
+
 fn Model.changed_notice(self, event: ModelEvent, before: Model) -> Text? {
   match (before.events.has(event), @events.has(event)) {
     (false, false) => return none
-    (true, false) => return "{event.title()}\n  Removed from the events."
+    (true, false) => return @removal_notice(event, before)
     (false, true) => return @notice(event)
     (true, true) => {}
   }

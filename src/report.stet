@@ -8,16 +8,22 @@ import ./label { Lines }
 import ./lunar { MonthNumber }
 import ./notices { Notice }
 import ./outlook { Dates }
+import ./removals
 
 pub fn all_notices(book: Book) -> Text {
   section("Notices", notices.all(book).map(((event, notice)) => event_notice(event, notice)))
 }
 
-pub fn changed_notices(before: Book, after: Book) -> List<Lines> {
+pub fn changed_notices(before: Book, after: Book, today: civil.Day) -> List<Lines> {
   months = notices.changed_months(before, after).map(month => month_notice(after, month))
-  events = notices.changed_events(before, after).map(
-    event => changed_notice(event, notices.of_event(before, event), notices.of_event(after, event))
-  )
+  released = removals.released_dates(before, after.events, today)
+  events = notices.changed_events(before, after).map(event => {
+    match notices.of_event(after, event) {
+      some(now) => changed_notice(event, notices.of_event(before, event), now)
+      none => removal_notice(event, released.get(event) else [])
+    }
+  })
+
   months + events
 }
 
@@ -93,19 +99,22 @@ fn month_notice(book: Book, month: MonthNumber) -> Lines {
   text
 }
 
-fn changed_notice(event: Event, before: Notice?, after: Notice?) -> Lines {
-  now = after else return "{event}\n  Removed from the events."
+fn removal_notice(event: Event, released: [Range]) -> Lines {
+  "{event}\n  Removed from the events.{instruction("Release", released)}"
+}
+
+fn changed_notice(event: Event, before: Notice?, now: Notice) -> Lines {
   var text = event_notice(event, now)
   was = before else return text
-  released = notices.released_dates(was.outlook.dates, now.outlook.dates)
-  if not released.is_empty() { text.add("\n  Release {ranges_text(released)}.") }
-  reopened = notices.reopened_dates(was.outlook.dates, now.outlook.dates)
-  if not reopened.is_empty() { text.add("\n  Also hold {ranges_text(reopened)}.") }
+  text.add(instruction("Release", notices.released_dates(was.outlook.dates, now.outlook.dates)))
+  text.add(instruction("Also hold", notices.reopened_dates(was.outlook.dates, now.outlook.dates)))
   text
 }
 
-fn ranges_text(ranges: [Range]) -> Text {
-  ranges.map(range => range.joined_by("and")).join(", and ")
+// Returns one more line for a notice, or nothing if there are no dates.
+fn instruction(verb: Str, ranges: [Range]) -> Text {
+  if ranges.is_empty() { return "" }
+  "\n  {verb} {ranges.map(range => range.joined_by("and")).join(", and ")}."
 }
 
 fn event_notice(event: Event, notice: Notice) -> Text {

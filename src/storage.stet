@@ -1,6 +1,7 @@
 // Keeps the book in one file.
 import io
 import ./book { Book, Cause, Changes }
+import ./civil
 import ./label { Lines }
 import ./report
 
@@ -10,13 +11,18 @@ pub data Change { after: Book, notices: List<Lines>, is_new_book: Bool }
 
 // Every command that saves goes through here. Runs take turns, and the file is replaced whole, so
 // a change and its notices are saved together or not at all.
-pub fn change<E>(path: Path, cause: Cause, apply: readonly fn(edit Book) fails E) -> Change {
+pub fn change<E>(
+  path: Path,
+  cause: Cause,
+  today: civil.Day,
+  apply: readonly fn(edit Book) fails E,
+) -> Change {
   var made: Change? = none
   io.update(path, contents => {
     before = open(contents)
     var after = copy before
     apply(edit after)
-    notices = report.changed_notices(before, after)
+    notices = report.changed_notices(before, after, today)
     if not notices.is_empty() { after.latest_changes = Changes { cause, notices } }
     encoded = after.encode()
     made = Change { after, notices, is_new_book: contents is none }
