@@ -16,6 +16,11 @@ with open("events.csv", "w") as sheet:
     print("name,date,time,preparation_days", file=sheet)
     for index in range(20000): print(f"Event {index},15 {month(index)},evening,9", file=sheet)
 
+for day in (15, 16):
+    with open(f"talks{day}.csv", "w") as sheet:
+        print("name,date,time,preparation_days", file=sheet)
+        for index in range(20000): print(f"Talk,{day} {month(index)},evening,9", file=sheet)
+
 history = [
     {"entered_on": "2027-01-09", "action": {"announced": {"month": month(index), "first_day": first_day(index)}}}
     for index in range(1200)
@@ -38,3 +43,15 @@ crescent months
 [ "$(wc -l < out)" -eq 119989 ]
 crescent history
 [ "$(wc -l < out)" -eq 1203 ]
+
+# Every event is renamed, and then 20,000 with one name are moved by a day. The first 1,200 release
+# their final dates, and 28 more their earliest. After that, the month before's talk needs that date.
+crescent events talks15.csv
+[ "$(grep -c '^  Removed' out)" = 20000 ]
+[ "$(grep -c '^  Release' out)" = 0 ]
+crescent events talks16.csv
+[ "$(grep -c '^  Removed' out)" = 20000 ]
+[ "$(grep -c '^  Release' out)" = 1228 ]
+{ printf 'From the events sheet.\n\n'; sed '/^$/,$d' out; } > expected
+crescent changes
+cmp out expected
