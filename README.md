@@ -43,7 +43,7 @@ The last of those prints this, among other things:
 
 Everything is kept in crescent.json, or in the file that `--book` names. `--today DATE` reports as
 of another day. The exit code is 1 for a refused entry or sheet, 2 for a wrong command line or a
-file that can't be read or saved, and 3 if the output was lost.
+file that can't be read or saved, and 3 if the output was lost. A closed pipe ends it with no message.
 
 If the output was lost or a command was cut off, run `changes`. **Only the latest changed notices are
 kept,** so do that before you enter anything else. A command that's refused, or has no changed
@@ -82,8 +82,8 @@ Announcements and the history:
 - Any other announcement or withdrawal adds one entry, with the month, dates, source or reason that
   it was given. It leaves the earlier entries, the other months, the events and the projection alone.
 - The book that a command saves still has all of the history that it read, and a file that can't be
-  decoded is never taken for a new book. `status`, `months` and `history` change no file. Reading
-  and writing the file, and turning the book into JSON and back, are only tested.
+  decoded is never taken for a new book. `status`, `changes`, `months` and `history` change no file.
+  Reading and writing the file, and turning the book into JSON and back, are only tested.
 
 Ranges:
 
@@ -104,6 +104,15 @@ Notices:
 - "Release" names exactly the dates that leave an event's range, and "Also hold" exactly those that
   join it. That's for an event that's listed both before and after a change, and neither is given if
   no announcement stands before it, or none after it.
+- A removed event releases exactly the dates that it had, less those of the events that the same
+  sheet adds with the same name, or the same lunar date and time. It releases none if its latest
+  date has passed.
+- So if an event's date or time is changed, or else its name, and the new row wasn't already listed,
+  the day on which it's held is never among those released for the old row, however the months turn
+  out.
+- The book that a command saves holds the changed notices of that very change, or if there are none,
+  the ones that it held before. That `changes` prints them, and names the right command, is only
+  tested.
 
 What's outstanding:
 
@@ -122,11 +131,14 @@ book that breaks it is reported, and left as it is.
 
 ## What's only tested
 
-- **The text.** The notices, what's outstanding and the list of months are compared, byte for byte,
-  with a model that lists every way that eight months could go (src/model.tests). That is done
-  after each of a series of generated commands, so it also tests that a command passes on the right
-  values, and that events are listed in order. The history and the error messages have examples only.
+- **The text.** The notices, the kept ones, what's outstanding and the list of months are compared,
+  byte for byte, with a model that lists every way that eight months could go (src/model.tests).
+  That is done after each of a series of generated commands, so it also tests that a command passes
+  on the right values, and that events are listed in order. The history and the error messages have
+  examples only.
 - Reading sheets, dates and the command line, which sheets are refused, and today's date in Malaysia.
 - That the book reads back as it was saved, survives a crash or a full disk, and is safe from two
-  runs at once.
-- Size: a projection of 9,999 years, with 20,000 events and a century of announcements.
+  runs at once. That includes its kept notices, which are never there without their change.
+- That a book from before `changes` opens. An earlier version refuses a book that has kept notices.
+- Size: a projection of 9,999 years, with 20,000 events and a century of announcements, and a sheet
+  that renames or moves them all.

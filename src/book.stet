@@ -159,6 +159,7 @@ pub fn decode(contents: [u8]) -> Book {
 // A command saves the book that it read, so an entry that was dropped here would be lost for good.
 fn restore(saved: Saved) -> Book {
   claim if succeeds { result.history == saved.history }
+  claim if succeeds { result.latest_changes == saved.latest_changes }
 
   var book = Book()
   book.latest_changes = saved.latest_changes

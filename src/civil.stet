@@ -45,10 +45,28 @@ pub fn Range.without(self, other: Range) -> List<Range> {
 // Any number of days. They're kept as ranges that are in order and don't overlap, so that those
 // near a given day can be found without a look at the rest.
 pub type Days { ranges: List<Range> }
+  claim are_in_order(@ranges)
+
+spec fn are_in_order(ranges: [Range]) -> Bool {
+  every i in 0..ranges.size {
+    every j in i + 1..ranges.size { ranges[i].latest < ranges[j].earliest }
+  }
+}
+
+pub spec fn Days.has(self, day: Int) -> Bool { covers(@ranges, day) }
 
 pub fn Days.of(ranges: [Range]) -> Days {
+  claim every day: Int { result.has(day) == covers(ranges, day) }
+
   var merged = List<Range>()
-  for range in ranges.sorted_by(range => range.earliest) {
+  sorted = ranges.sorted_by(range => range.earliest)
+  for at, range in sorted {
+    invariant are_in_order(merged)
+    invariant every day: Int { covers(merged, day) == covers(sorted[..at], day) }
+    invariant every done in merged {
+      every later in sorted[at..] { done.earliest <= later.earliest }
+    }
+
     if merged.last() is some(last) and range.earliest <= last.latest {
       merged[merged.size - 1] = Range { ..last, latest: max(last.latest, range.latest) }
     } else {
@@ -61,6 +79,10 @@ pub fn Days.of(ranges: [Range]) -> Days {
 
 // Returns the unbroken runs of this range's days that aren't among `days`, in order.
 pub fn Range.outside(self, days: Days) -> List<Range> {
+  claim every day: Int {
+    covers(result, day) == (@earliest <= day <= @latest and not days.has(day))
+  }
+
   var parts = List<Range>(), from = @earliest
   first = days.ranges.partition_point(other => other.latest < @earliest)
   for other in days.ranges[first..] {

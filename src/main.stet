@@ -57,6 +57,21 @@ claim before Book.encode(saving) {
   last storage.open returned opened and opened.history.is_prefix_of(saving.history)
 }
 
+// The book that's saved has the notices of that very change, or if it has none, those that it had.
+claim before Book.encode(saving) {
+  last storage.open returned opened
+    and last report.changed_notices(was, now, _) returned notices
+    and identical(was, opened)
+    and saving.announced == now.announced
+    and identical(saving.events, now.events)
+    and saving.projection == now.projection
+    and if notices.is_empty() {
+      saving.latest_changes == opened.latest_changes
+    } else {
+      saving.latest_changes is some(kept) and kept.notices == notices
+    }
+}
+
 claim never uses files except [files.read, storage.change]
 
 // The committee's date, wherever this runs. Malaysia has one zone and no summer time.

@@ -87,7 +87,7 @@ pub fn must_be_short(calendar: Calendar, month: lunar.Month) -> Bool {
 }
 
 // The civil day of an event, if `truth` lists every month's first day. It's none if it isn't held.
-spec fn true_day(truth: [Int], date: lunar.Date, time: Time) -> Int? {
+pub spec fn true_day(truth: [Int], date: lunar.Date, time: Time) -> Int? {
   start = try truth.get(date.month.number)
   length = (try truth.get(date.month.number + 1)) - start
   number = match date.day {

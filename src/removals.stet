@@ -4,15 +4,53 @@ import ./book { Book }
 import ./civil { Days, Range }
 import ./events { Event, Events }
 import ./label { Label }
+import ./outlook
+
+// Whether the sheet adds `other`, and it may be `event` on a new date or under a new name.
+spec fn may_replace(book: Book, listed: Events, event: Event, other: Event) -> Bool {
+  listed.has(other)
+    and not book.events.has(other)
+    and (other.name == event.name or (other.date == event.date and other.time == event.time))
+}
+
+spec fn may_fall_on(book: Book, event: Event, day: Int) -> Bool {
+  outlook.of(book.announced, event.date, event.time).dates.names(day)
+}
+
+spec fn frees(book: Book, listed: Events, today: Int, event: Event, day: Int) -> Bool {
+  not listed.has(event)
+    and may_fall_on(book, event, day)
+    and outlook.of(book.announced, event.date, event.time).dates.range() is some(held)
+    and today <= held.latest
+    and every other, _ in listed {
+      if may_replace(book, listed, event, other) { not may_fall_on(book, other, day) }
+    }
+}
 
 // Returns what each removed event releases, if `listed` replaces the book's events.
 pub fn released_dates(book: Book, listed: Events, today: civil.Day) -> Map<Event, List<Range>> {
+  claim every event: Event {
+    every day: Int {
+      (result.get(event) is some(ranges) and civil.covers(ranges, day))
+        == (book.events.has(event) and frees(book, listed, today, event, day))
+    }
+  }
+
   added = listed.keys().filter(event => not book.events.has(event))
   occasions = Set.of(added.map(event => (event.date, event.time)))
   needed = days_by_name(book, added)
 
   var released = Map<Event, List<Range>>()
   for event, _ in book.events {
+    invariant every done: Event {
+      every day: Int {
+        (released.get(done) is some(ranges) and civil.covers(ranges, day))
+          == (book.events.has(done)
+            and not _rest.has(done)
+            and frees(book, listed, today, done, day))
+      }
+    }
+
     // An added event with the same lunar date and time needs every one of this event's dates.
     if listed.has(event) or occasions.has((event.date, event.time)) { continue }
     held = book.dates_of(event).range() else continue
@@ -23,16 +61,62 @@ pub fn released_dates(book: Book, listed: Events, today: civil.Day) -> Map<Event
   released
 }
 
+// Whatever the committee goes on to decide, she hasn't been told to release the day on which her
+// event is held, once she has changed its date and time, or its name.
+pub proof fn its_day_is_never_released(
+  book: Book,
+  listed: Events,
+  today: civil.Day,
+  was: Event,
+  now: Event,
+  truth: [Int],
+) {
+  require listed.has(now), not book.events.has(now)
+  require now == Event { ..was, date: now.date, time: now.time }
+    or now == Event { ..was, name: now.name }
+  require book.announced.could_become(truth), now.date.month.number + 1 < truth.size
+  claim if released_dates(book, listed, today).get(was) is some(ranges)
+      and outlook.true_day(truth, now.date, now.time) is some(day) {
+    not civil.covers(ranges, day)
+  }
+
+  outlook.outlook_comes_true(book.announced, truth, now.date, now.time)
+}
+
 // Thousands of events may share a name, so their dates are put together just once.
 fn days_by_name(book: Book, events: [Event]) -> Map<Label, Days> {
+  claim every name: Label {
+    every day: Int {
+      (result.get(name) is some(days) and days.has(day))
+        == any event in events { event.name == name and may_fall_on(book, event, day) }
+    }
+  }
+
   var ranges = Map<Label, List<Range>>()
-  for event in events {
+  for at, event in events {
+    invariant every name: Label {
+      every day: Int {
+        (ranges.get(name) is some(named) and civil.covers(named, day))
+          == any done in events[..at] { done.name == name and may_fall_on(book, done, day) }
+      }
+    }
+
     if book.dates_of(event).range() is some(range) {
       ranges.get_or_insert(event.name, []).push(range)
     }
   }
 
   var days = Map<Label, Days>()
-  for name, named in ranges { days[name] = Days.of(named) }
+  for name, named in ranges {
+    invariant every other: Label {
+      every day: Int {
+        (days.get(other) is some(found) and found.has(day))
+          == (not _rest.has(other) and ranges.get(other) is some(all) and civil.covers(all, day))
+      }
+    }
+
+    days[name] = Days.of(named)
+  }
+
   days
 }
