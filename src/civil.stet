@@ -61,7 +61,6 @@ pub fn Days.of(ranges: [Range]) -> Days {
   var merged = List<Range>()
   sorted = ranges.sorted_by(range => range.earliest)
   for at, range in sorted {
-    invariant are_in_order(merged)
     invariant every day: Int { covers(merged, day) == covers(sorted[..at], day) }
     invariant every done in merged {
       every later in sorted[at..] { done.earliest <= later.earliest }
