@@ -43,10 +43,11 @@ The last of those prints this, among other things:
 
 Everything is kept in crescent.json, or in the file that `--book` names. `--today DATE` reports as
 of another day. The exit code is 1 for a refused entry or sheet, 2 for a wrong command line or a
-file that can't be read or saved, and 3 if the output was lost. A closed pipe ends it with no message.
+file that can't be read or saved, and 3 if the output was lost. A closed pipe ends it with no
+message.
 
-If the output was lost or a command was cut off, run `changes`. **Only the latest changed notices are
-kept,** so do that before you enter anything else. A command that's refused, or has no changed
+If the output was lost or a command was cut off, run `changes`. **Only the latest changed notices
+are kept,** so do that before you enter anything else. A command that's refused, or has no changed
 notices, leaves the kept ones alone, and any other replaces them.
 
 Both sheets are CSV in UTF-8. A projection has the columns `month` and `first_day`. Events have:
