@@ -1,13 +1,10 @@
 # Notes
 
 ## Open questions about the spec
-- **What if one sheet both moves an event and corrects its name?** Nothing then ties the new row to
-  the old one, so it counts as one event removed and another added. All of the old dates are
-  released, even one that the new event may fall on. Making the two changes in two sheets avoids it.
-- **What if an event moves to a date where one of that name was already listed?** Say that talks on
-  1 and 2 Syawal move to 2 and 3 Syawal. The row for 2 Syawal was already listed, so it plays no
-  part, and the booking for 1 Syawal is released even on a date that the talk on 2 Syawal may have.
-  That talk's own booking still holds the date.
+- **Should an announcement also keep back the dates of other events with the same name?** The rule
+  that does so is given for removing and moving, so it's applied only there. If talks on 1 and 2
+  Syawal are still two rows, an announcement can release a date for one that the other needs. Each
+  is its own booking, and the other's still holds the date.
 
 ## Rules that must always hold
 1. A month's start is final only when I've recorded its announcement. Neither the projection nor
@@ -19,27 +16,49 @@
 4. A new announcement can only narrow a range.
 5. An evening opens its lunar day, so an evening event is on the civil day before the daytime of its
    lunar day.
-6. I'm told of every notice that changes, and of every coming booking that has two or more dates.
+6. I'm told of every notice that changes, and of every coming booking that has two or more dates and
+   may not need them all.
 7. Nothing that I've recorded is lost or rewritten, even by a crash or by two runs at once.
 8. If a command's change was saved, `changes` gives me its changed notices until a later command has
    some, even if its output was lost or it was killed. It never gives notices of a change that
    wasn't saved.
 9. When I move an event or correct its name, I'm never told to release a date that it may still fall
-   on.
+   on. Changing both in one sheet is a removal and an addition.
+10. However the months turn out, every day of my run is one that I was told to hold, and its length
+    is one that I was given.
+11. A date that's "needed in any case" is one of the run's days, and no new announcement releases
+    it.
 
 ## Other rules
 - The projection narrows no range. So a range grows by a day for each month from the nearest
   announcement, and until one is recorded there are no ranges.
-- An event on the 30th of a month that has 29 days isn't held. One that should move to the 29th is
-  given as the month's `last` day.
+- A single event on the 30th of a month that has 29 days isn't held. One that should move to the
+  29th is given as the month's `last` day.
+- A run is one event, held on every lunar day from its first to its last. An evening run has the
+  evening that opens each.
+- A run's end on the 30th means `last`, and is printed so. A run within one month is printed with
+  the month once. Different spellings of one run are the same date, and `to` may be in either case.
+- A sheet is refused, naming the line, if a run begins on a 30th or doesn't end after it begins. For
+  that, `last` counts as 30.
+- A run is final just when both of its ends would be as single events. "First" and "Last" are their
+  ranges, and its length gives exactly the counts that the announcements still allow. With no
+  announcement, the "no dates" line replaces all three.
+- A run's notice hasn't changed if one end has become final and nothing that it says is different.
+- A run that isn't final has "Projected for" if the projection gives both ends. It's ruled out if
+  either end is outside its range.
+- A run holds every date from its earliest first to its latest last. "Release" and "Also hold" name
+  the dates that leave or join those.
+- A run is among the bookings only while it holds a date that it may not need. "Needed in any case"
+  gives the dates that it has however the months turn out, and is left out if there are none.
 - A mistaken announcement is withdrawn, with a reason. That is the only way for a range to widen.
 - Withdrawing the only announcement releases nothing, and the next one prints each range whole.
 - Each event is one booking. A hall and a caterer with different preparation times are two events.
 - A skipped month stops being named as having no decision once a later one is announced.
 - Dates that have passed stay in a range, and so in what's to be held, released or observed.
-- A removed event releases the dates that it had, less each date of any event that the same sheet
-  adds with the same name, or with the same lunar date and time. Civil dates are compared, whether
-  daytime or evening, and events that were already listed play no part.
+- A removed event releases the dates that it had, less each date of any event of the same name in
+  the new sheet, even one that was already listed. Civil dates are compared, whether daytime or
+  evening. It releases none if that sheet adds an event with the same lunar date and time, which for
+  a run means the same at both ends.
 - A removed event has no "Release" line if no date is left, if it had no dates, or if the latest
   that it had is before today.
 - The book keeps the changed notices of the latest command that had any. `changes` says which
@@ -49,11 +68,14 @@
   notices: none." It alters no file, and with a missing or damaged book it fails as `status` does.
 - When `project`, `events`, `announce` or `withdraw` loses its output, the message for exit code 3
   names `changes`.
-- Preparation is counted back from the earliest date of an event's range.
+- Preparation is counted back from the earliest date on which an event may begin.
 - An event is known by its name, date and time together. Changing any of them removes one event and
   adds another, and a sheet that lists the same one twice is refused.
 - Events are listed in the order that they happen, and then by name. For that, a month's `last` day
-  counts as its 30th until the month can only have 29 days.
+  counts as its 30th until the month can only have 29 days. If the names are the same too, it comes
+  after the numbered day.
+- A run is listed where its first date would be. Of those with the same first date, time and name, a
+  single day comes first, and then the earlier end.
 - A sheet's headings may be in any order and either case, and its cells may be separated by commas,
   semicolons, tabs or bars. Other columns and empty rows are ignored, and so is a row that's empty
   but for other columns. A needed heading that's given twice is refused, and so is a row that isn't
@@ -65,10 +87,11 @@
 - Today is the date in Malaysia (UTC+8), wherever the program runs. `--today` changes what's
   reported, but never the date that an entry is stamped with.
 - The next observation is that of the first unannounced month whose evening may be today or later.
-- A booking is listed, with its whole range, until its latest date has passed. So is a preparation,
-  from the day that it's due. An event with 0 preparation days has no preparation.
+- A booking is listed, with its whole range, until its latest date has passed. A preparation is
+  listed from the day that it's due, until the latest date on which the event may begin has passed.
+  An event with 0 preparation days has no preparation.
 - A projection may leave months out, but is refused if it lists one twice or needs a month of other
   than 29 or 30 days. It may disagree with the announcements, and notices then say so.
-- An event on a 30th has no projected date if the projection gives its month 29 days.
+- A single event on a 30th has no projected date if the projection gives its month 29 days.
 - The history only grows. A withdrawal is one more entry, and is refused for a month that has no
   standing announcement.
