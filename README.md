@@ -59,10 +59,10 @@ Both sheets are CSV in UTF-8. A projection has the columns `month` and `first_da
 - `preparation_days`, which may be 0
 
 When a new sheet leaves an event out, you're told to release its dates, unless they have all passed.
-That leaves out each date of any event that the same sheet adds with the same name, or with the same
-lunar date and time. So a move from 9 or 10 March to 10 or 11 March releases only the 9th, and
-correcting a name releases nothing. Do those in separate sheets, since an event whose name and date
-both change counts as another event.
+That leaves out each date of any event in the new sheet with the same name, and of any that it adds
+with the same lunar date and time. So a move from 9 or 10 March to 10 or 11 March releases only the
+9th, and correcting a name releases nothing. Do those in separate sheets, since an event whose name
+and date both change counts as another event.
 
 A month is written as `Ramadan 1448`, `Ramadan-1448` or `1448-09`. The names are Muharam, Safar,
 Rabiulawal, Rabiulakhir, Jamadilawal, Jamadilakhir, Rejab, Syaaban, Ramadan, Syawal, Zulkaedah and

@@ -613,7 +613,7 @@ fn releases(was: [Text], now: [Text], today: Str = "2027-01-09") -> List<Text> {
   output.lines().filter_map(line => line.strip_prefix("  Release ").map(dates => "{dates}"))
 }
 
-test "a removed event keeps the dates of added events that are like it" with scenarios {
+test "a removed event keeps the dates of events that are like it" with scenarios {
   with_tool(() => {
     _ = output_of("announce Ramadan-1448 2027-02-08")
     first = "Talk,1 Syawal 1448,daytime"
@@ -628,11 +628,21 @@ test "a removed event keeps the dates of added events that are like it" with sce
     expect releases([first], ["Talk,1 Syawal 1448,evening"]) == ["Wed 2027-03-10."]
     expect releases([first], ["Talk,2 Syawal 1448,evening"]).is_empty()
 
-    // These are other events, or were already listed.
+    // An event of the same name counts even if it was already listed.
+    expect releases([first, second], [second]) == ["Tue 2027-03-09."]
+
+    // These are other events.
     expect releases([first], ["Lecture,1 Syawal 1448,evening"]) == [both_days]
     expect releases([first], ["Lecture,2 Syawal 1448,daytime"]) == [both_days]
-    expect releases([first, second], [second]) == [both_days]
     expect releases([first, "Tent,1 Syawal 1448,daytime"], [first]) == [both_days]
+  })
+}
+
+test "talks that each move a day later release no date of either" with scenarios {
+  with_tool(() => {
+    _ = output_of("announce Ramadan-1448 2027-02-08")
+    talks = [1, 2, 3].map(day => "Talk,{day} Syawal 1448,daytime")
+    expect releases(talks[..2], talks[1..]) == ["Tue 2027-03-09."]
   })
 }
 

@@ -341,9 +341,9 @@ fn Model.removal_notice(self, event: ModelEvent, before: Model) -> Text {
   var days = before.days_of(event)
   if days.all(day => day < @today) { return text }
   for other, _ in @events {
-    is_alike = other.name == event.name
-      or (other.lunar_date() == event.lunar_date() and other.is_evening == event.is_evening)
-    if is_alike and not before.events.has(other) {
+    is_at_same_time =
+      other.lunar_date() == event.lunar_date() and other.is_evening == event.is_evening
+    if other.name == event.name or (is_at_same_time and not before.events.has(other)) {
       needed = @days_of(other)
       days.retain(day => not needed.has(day))
     }

@@ -6,11 +6,12 @@ import ./events { Event, Events }
 import ./label { Label }
 import ./outlook
 
-// Whether the sheet adds `other`, and it may be `event` on a new date or under a new name.
+// Whether the sheet's `other` may be `event` on a new date or under a new name. A row of the same
+// name needn't be new, since one event can move to the date that another has left.
 spec fn may_replace(book: Book, listed: Events, event: Event, other: Event) -> Bool {
   listed.has(other)
-    and not book.events.has(other)
-    and (other.name == event.name or (other.date == event.date and other.time == event.time))
+    and (other.name == event.name
+      or (not book.events.has(other) and other.date == event.date and other.time == event.time))
 }
 
 spec fn may_fall_on(book: Book, event: Event, day: Int) -> Bool {
@@ -38,7 +39,9 @@ pub fn released_dates(book: Book, listed: Events, today: civil.Day) -> Map<Event
 
   added = listed.keys().filter(event => not book.events.has(event))
   occasions = Set.of(added.map(event => (event.date, event.time)))
-  needed = days_by_name(book, added)
+  removed_names =
+    Set.of(book.events.keys().filter(event => not listed.has(event)).map(event => event.name))
+  needed = days_by_name(book, listed.keys().filter(event => removed_names.has(event.name)))
 
   var released = Map<Event, List<Range>>()
   for event, _ in book.events {
@@ -71,9 +74,9 @@ pub proof fn its_day_is_never_released(
   now: Event,
   truth: [Int],
 ) {
-  require listed.has(now), not book.events.has(now)
+  require listed.has(now)
   require now == Event { ..was, date: now.date, time: now.time }
-    or now == Event { ..was, name: now.name }
+    or (now == Event { ..was, name: now.name } and not book.events.has(now))
   require book.announced.could_become(truth), now.date.month.number + 1 < truth.size
   claim if released_dates(book, listed, today).get(was) is some(ranges)
       and outlook.true_day(truth, now.date, now.time) is some(day) {
