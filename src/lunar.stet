@@ -53,20 +53,32 @@ fn place_in_year(name: Str) -> Int? {
 pub type Day = numbered(SureDay) | thirtieth | last
 pub type SureDay = Int where 1 <= it <= 29
 
-pub data Date { month: Month, day: Day }
-
-pub Date is Shown {
-  fn text(self) -> Text {
-    match @day {
-      :numbered(number) => "{number} {@month}"
-      :thirtieth => "30 {@month}"
-      :last => "last {@month}"
-    }
+fn day_word(day: Day) -> Text {
+  match day {
+    :numbered(number) => "{number}"
+    :thirtieth => "30"
+    :last => "last"
   }
 }
 
+pub data Date { month: Month, day: Day }
+
+// Puts dates in order, taking every month to have 30 days.
+pub fn Date.place(self) -> Int {
+  30 * @month.number + match @day {
+    :numbered(number) => number
+    :thirtieth | :last => 30
+  }
+}
+
+pub Date is Shown {
+  fn text(self) -> Text { "{day_word(@day)} {@month}" }
+}
+
+const not_a_date = "must be a lunar date, such as 27 Rejab 1448 or last Ramadan 1448"
+
 pub Date is FromText {
-  misfit = "must be a lunar date, such as 27 Rejab 1448 or last Ramadan 1448"
+  misfit = not_a_date
 
   fn read(text: Str) -> Date? {
     (day, month) = text.cut(' ')
@@ -78,4 +90,64 @@ fn read_day(text: Str) -> Day? {
   if text.equals_no_case_ascii("last") { return :last }
   number = try text.parse_digits(10)
   if number == 30 { :thirtieth } else { :numbered(try SureDay.of(number)) }
+}
+
+// The days of an event, as they were written. A run is only held to its rules once it has been
+// read, so that a refusal can say which of them it breaks.
+pub type WrittenPeriod = single(Date) | run(Ends)
+pub data Ends { first: Date, last: Date }
+
+pub type Period = WrittenPeriod
+  where it.first().day is not :thirtieth or it is :single(_),
+    "a run can't begin on a 30th, which its month may not have",
+    it is not :run(ends) or is_run(ends), "a run must end after it begins"
+
+// Every lunar day from the first to the last. Neither end is a 30th, so both are always held.
+pub type Run = Ends where is_run(it)
+
+fn is_run(ends: Ends) -> Bool {
+  ends.first.day is not :thirtieth
+    and ends.last.day is not :thirtieth
+    and ends.first.place() < ends.last.place()
+}
+
+pub fn WrittenPeriod.first(self) -> Date {
+  match self {
+    :single(date) => date
+    :run(ends) => ends.first
+  }
+}
+
+pub fn WrittenPeriod.last(self) -> Date {
+  match self {
+    :single(date) => date
+    :run(ends) => ends.last
+  }
+}
+
+pub WrittenPeriod is Shown {
+  fn text(self) -> Text {
+    match self {
+      :single(date) => "{date}"
+      :run(ends) if ends.first.month == ends.last.month =>
+        "{day_word(ends.first.day)} to {ends.last}"
+      :run(ends) => "{ends.first} to {ends.last}"
+    }
+  }
+}
+
+pub WrittenPeriod is FromText {
+  misfit = not_a_date
+
+  fn read(text: Str) -> WrittenPeriod? {
+    lowercase = text.lower_ascii()
+    (first_text, some(last_text)) =
+      lowercase.cut_text(" to ") else return :single(try Date.read(text))
+    last = try Date.read(last_text)
+    first = Date.read(first_text) else Date { month: last.month, day: try read_day(first_text) }
+    :run(Ends {
+      first,
+      last: if last.day is :thirtieth { Date { ..last, day: :last } } else { last },
+    })
+  }
 }

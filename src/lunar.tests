@@ -28,3 +28,51 @@ test "what isn't a lunar date is refused" {
 }
 
 test "a date reads back as it's written" (date: Date) { expect Date.read("{date}") == date }
+
+fn period_of(text: Str) -> Period? { Period.of(try WrittenPeriod.read(text)) }
+
+test "a run has one spelling, however it was written" {
+  text = each(
+    "1 to last Ramadan 1448",
+    "1 to 30 Ramadan 1448",
+    "01 TO LAST ramadhan-1448",
+    "1 Ramadan 1448 to 30 1448-09",
+  )
+
+  expect period_of(text)?.text() == "1 to last Ramadan 1448"
+  expect period_of(text) == period_of("1 to last Ramadan 1448")
+}
+
+test "a run may be as short as a day, or cross months and years" {
+  text = each(
+    "29 to last Ramadan 1448",
+    "last Ramadan 1448 to 1 Syawal 1448",
+    "last Zulhijah 1448 to last Muharam 1449",
+    "5 Ramadan 1448 to 4 Ramadan 1449",
+    "1 Muharam 1 to last Zulhijah 9999",
+  )
+
+  expect period_of(text)?.text() == text
+}
+
+test "what isn't a run is refused" {
+  text = each(
+    "1 to 3",
+    "1 Ramadan 1448 to 3",
+    "1 Ramadan to 3 Syawal 1448",
+    "to 3 Syawal 1448",
+    "1 to 2 to 3 Syawal 1448",
+    "1 to 31 Ramadan 1448",
+    "3 to 3 Syawal 1448",
+    "28 to 3 Syawal 1448",
+    "last to 30 Ramadan 1448",
+    "1 Syawal 1448 to last Ramadan 1448",
+    "30 Ramadan 1448 to 2 Syawal 1448",
+  )
+
+  expect period_of(text) is none
+}
+
+test "a period reads back as it's written" (period: Period) {
+  expect period_of("{period}") == period
+}
