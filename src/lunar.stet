@@ -63,11 +63,12 @@ fn day_word(day: Day) -> Text {
 
 pub data Date { month: Month, day: Day }
 
-// Puts dates in order, taking every month to have 30 days.
-pub fn Date.place(self) -> Int {
-  30 * @month.number + match @day {
+// Counts the days up to this one, as if every month had the same length.
+pub fn Date.place(self, month_length: Int = 30) -> Int {
+  month_length * @month.number + match @day {
     :numbered(number) => number
-    :thirtieth | :last => 30
+    :thirtieth => 30
+    :last => month_length
   }
 }
 

@@ -131,11 +131,8 @@ pub fn released_dates(was: Dates, now: Dates) -> List<Range> {
   }
 
   held = was.range() else return []
-  match now {
-    :within(needed) | :only_if_long(needed) => held.without(needed)
-    :not_held => [held]
-    :unknown => []
-  }
+  if now is :unknown { return [] }
+  if now.range() is some(needed) { held.without(needed) } else { [held] }
 }
 
 // Returns the dates that a withdrawal has made possible again. That's a release run backward.

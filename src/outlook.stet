@@ -14,11 +14,24 @@ pub type Dates =
   | within(Range)
   | only_if_long(Range)  // It's on a 30th, and the month may yet have 29 days.
   | not_held             // It's on the 30th of a month that has 29 days.
+  | run(RunDates)
+
+// The dates on which a run may begin and end, and how many days it may have.
+pub data RunDates { first: Range, last: Range, lengths: Lengths }
+  where first.earliest <= last.latest
+
+pub data Lengths { shortest: Int, longest: Int }
+
+pub fn RunDates.held(self) -> Range { Range { earliest: @first.earliest, latest: @last.latest } }
+
+// Returns the dates that the run has however the months turn out.
+pub fn RunDates.needed(self) -> Range? { Range.of_ends(@first.latest, @last.earliest) }
 
 // Whether this day is one of the dates that are given.
 pub spec fn Dates.names(self, day: Int) -> Bool {
   match self {
     :within(range) | :only_if_long(range) => range.earliest <= day <= range.latest
+    :run(run) => run.first.earliest <= day <= run.last.latest
     :unknown | :not_held => false
   }
 }
@@ -30,6 +43,7 @@ pub fn Dates.range(self) -> Range? {
 
   match self {
     :within(range) | :only_if_long(range) => range
+    :run(run) => run.held()
     :unknown | :not_held => none
   }
 }
@@ -110,6 +124,7 @@ pub proof fn outlook_comes_true(known: Calendar, truth: [Int], date: lunar.Date,
     :within(range) => actual is some(day) and range.earliest <= day <= range.latest
     :only_if_long(range) => if actual is some(day) { range.earliest <= day <= range.latest }
     :not_held => actual is none
+    :run(_) => false
   }
 
   // The event's day depends only on where its month starts,
@@ -188,9 +203,10 @@ pub proof fn outlook_only_narrows(before: Calendar, after: Calendar, date: lunar
     :only_if_long(outer) => match now.dates {
       :within(inner) | :only_if_long(inner) => is_inside(inner, outer)
       :not_held => true
-      :unknown => false
+      :unknown | :run(_) => false
     }
     :not_held => now.dates is :not_held
+    :run(_) => false
   }
 
   calendar.start_ranges_only_narrow(before, after, date.month.number)

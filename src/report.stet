@@ -7,7 +7,7 @@ import ./events { Event }
 import ./label { Lines }
 import ./lunar { MonthNumber }
 import ./notices { Notice }
-import ./outlook { Dates }
+import ./outlook { Dates, Lengths, Time }
 import ./removals
 
 pub fn all_notices(book: Book) -> Text {
@@ -72,8 +72,7 @@ fn observation(book: Book, today: civil.Day) -> Text {
 
 fn booking(event: Event, dates: Dates) -> Text {
   range = dates.range() else panic("an open booking has dates")
-  unit = if event.time is :evening { "evenings" } else { "days" }
-  "{event}\n  Hold {range.size()} {unit}: {range.joined_by("and")}."
+  "{event}\n  Hold {count_of(range.size(), event.time)}: {range.joined_by("and")}."
 }
 
 fn section(title: Str, items: [Text]) -> Text {
@@ -124,6 +123,7 @@ fn event_notice(event: Event, notice: Notice) -> Text {
     :within(range) => "{evening}{range}"
     :only_if_long(range) => "{evening}{range}, if the month has 30 days"
     :not_held => "not held, as the month has 29 days"
+    :run(run) => "{length(run.lengths, event.time)}.\n  First: {run.first}.\n  Last: {run.last}"
   }
 
   var text = "{event}\n  {if notice.outlook.is_final { "Final" } else { "Not final" }}: {dates}."
@@ -140,6 +140,20 @@ fn event_notice(event: Event, notice: Notice) -> Text {
   }
 
   text
+}
+
+// Returns a length such as "1 day", "1 or 2 days" or "87 to 90 evenings".
+fn length(lengths: Lengths, time: Time) -> Text {
+  longest = count_of(lengths.longest, time)
+  match lengths.longest - lengths.shortest {
+    0 => longest
+    1 => "{lengths.shortest} or {longest}"
+    else => "{lengths.shortest} to {longest}"
+  }
+}
+
+fn count_of(count: Int, time: Time) -> Text {
+  "{count} {if time is :evening { "evening" } else { "day" }}{if count == 1 { "" } else { "s" }}"
 }
 
 // Lists every month from the first that's announced or projected to the last.

@@ -1,0 +1,82 @@
+import ./calendar { Start }
+
+const base = 1448 * 12
+const days: [lunar.Day; 4] = [:numbered(1), :numbered(2), :numbered(29), :last]
+
+// Lists every way that five months in a row could go, as six first days.
+fn all_histories() -> List<List<Int>> {
+  var histories = List<List<Int>>()
+  for first_day in 998..=1002 {
+    for long_months in 0..32 {
+      var starts: List<Int> = [first_day]
+      for month in 0..5 {
+        starts.push(starts[month] + 29 + ((long_months >> month) & 1))
+      }
+
+      histories.push(starts)
+    }
+  }
+
+  histories
+}
+
+// Lists every run between these days of the first four months.
+fn all_runs() -> List<Run> {
+  var dates = List<lunar.Date>(), runs = List<Run>()
+  for month in 0..4 {
+    for day in days {
+      dates.push(lunar.Date { month: lunar.Month { number: base + month }, day })
+    }
+  }
+
+  for index, first in dates {
+    for last in dates[index + 1..] { runs.push(lunar.Ends { first, last }) }
+  }
+
+  runs
+}
+
+fn day_in(starts: [Int], date: lunar.Date) -> Int {
+  month = date.month.number - base
+  if date.day is :numbered(number) { starts[month] + number - 1 } else { starts[month + 1] - 1 }
+}
+
+fn distinct(numbers: [Int]) -> List<Int> { Set.of(numbers).keys().sorted() }
+
+fn from_to(low: Int, high: Int) -> List<Int> {
+  List.filled_by(high - low + 1, index => low + index)
+}
+
+fn listed(range: Range) -> List<Int> { from_to(range.earliest, range.latest) }
+
+test "a run has every date and length that can happen, and no other" {
+  histories = all_histories()
+  truth = histories[64 + each(0..32)]
+  announced = each<List<Int>>([0], [2], [0, 2], [1, 2], [0, 3], [1, 4], [0, 5], [0, 2, 4])
+  var known = Calendar()
+  for month in announced {
+    known.record(Start { month: base + month, day: truth[month] })
+  }
+
+  open = histories.filter(history => announced.all(month => history[month] == truth[month]))
+
+  for run in all_runs() {
+    :run(dates) = outlook_of(known, run, :daytime).dates else panic("a start is announced")
+    ends = open.map(history => (day_in(history, run.first), day_in(history, run.last)))
+    expect listed(dates.first) == distinct(ends.map(((first, _)) => first))
+    expect listed(dates.last) == distinct(ends.map(((_, last)) => last))
+    expect from_to(dates.lengths.shortest, dates.lengths.longest)
+      == distinct(ends.map(((first, last)) => last - first + 1))
+
+    held = distinct(ends.flat_map(((first, last)) => from_to(first, last)))
+    expect listed(dates.held()) == held
+    expect (dates.needed().map(range => listed(range)) else [])
+      == held.filter(day => ends.all(((first, last)) => first <= day <= last))
+  }
+}
+
+test "with no announcement, a run has no dates" {
+  expect all_runs().all(run => {
+    outlook_of(Calendar(), run, :evening) == Outlook { dates: :unknown, is_final: false }
+  })
+}
