@@ -104,13 +104,13 @@ pub fn due_preparations(book: Book, today: civil.Day) -> List<Event> {
     result.has(event)
       == (book.events.get(event) is some(days)
         and days > 0
-        and outlook.of(book.announced, event.date, event.time).dates.range() is some(range)
+        and event.outlook(book.announced).dates.range() is some(range)
         and range.earliest - days <= today <= range.latest)
   }
 
   // An event that may fall within its preparation time from today is never left out.
   claim every event, days in book.events {
-    dates = outlook.of(book.announced, event.date, event.time).dates
+    dates = event.outlook(book.announced).dates
     every day: Int {
       if days > 0 and dates.names(day) and today <= day <= today + days { result.has(event) }
     }

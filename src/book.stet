@@ -79,9 +79,7 @@ pub fn Book.events_in_order(self) -> List<Event> {
   @events.keys().sorted_by(event => event.order(@announced))
 }
 
-pub fn Book.dates_of(self, event: Event) -> Dates {
-  outlook.of(@announced, event.date, event.time).dates
-}
+pub fn Book.dates_of(self, event: Event) -> Dates { event.outlook(@announced).dates }
 
 // Repeating an announcement changes nothing, so a command that was cut off can be run again.
 pub fn Book.announce(edit self, announcement: Announcement, entered_on: time.Date) {

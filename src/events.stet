@@ -3,35 +3,53 @@ import csv
 import ./calendar { Calendar }
 import ./label { Label }
 import ./lunar
-import ./outlook { Time }
+import ./outlook { Outlook, Time }
+import ./runs
 import ./sheet
 
-pub data Event { name: Label, date: lunar.Date, time: Time }
+pub data Event { name: Label, date: lunar.Period, time: Time }
 
 // The limit is the length of the whole civil calendar, from the year 0 to 9999.
 pub type PreparationDays = Int where 0 <= it <= 3_652_424
 
 pub type Events = Map<Event, PreparationDays>
 
-// Sorts events in the order that they happen. A month is taken to have 30 days while it still may.
-pub fn Event.order(self, announced: Calendar) -> (Int, Int, Int, Text, Bool) {
-  day = match @date.day {
+// Whether this is one of the event's days, if `truth` lists every month's first day.
+pub spec fn Event.falls_on(self, truth: [Int], day: Int) -> Bool {
+  outlook.true_day(truth, @date.first(), @time) is some(first)
+    and outlook.true_day(truth, @date.last(), @time) is some(last)
+    and first <= day <= last
+}
+
+pub fn Event.outlook(self, announced: Calendar) -> Outlook {
+  match @date {
+    :single(date) => outlook.of(announced, date, @time)
+    :run(run) => runs.outlook_of(announced, run, @time)
+  }
+}
+
+// Sorts events in the order that they begin. A month is taken to have 30 days while it still may.
+// Ties go by the end, which puts a single day before any run.
+pub fn Event.order(self, announced: Calendar) -> (Int, Int, Int, Text, Bool, Int) {
+  first = @date.first()
+  day = match first.day {
     :numbered(number) => number
     :thirtieth => 30
-    :last => if outlook.must_be_short(announced, @date.month) { 29 } else { 30 }
+    :last => if outlook.must_be_short(announced, first.month) { 29 } else { 30 }
   }
 
-  (@date.month.number, day, -@time.days_early, @name, @date.day is :last)
+  (first.month.number, day, -@time.days_early, @name, first.day is :last, @date.last().place())
 }
 
 pub Event is Shown {
   fn text(self) -> Text {
-    "{@name} ({if @time is :evening { "evening of " } else { "" }}{@date})"
+    evenings = if @date is :run(_) { "evenings of " } else { "evening of " }
+    "{@name} ({if @time is :evening { evenings } else { "" }}{@date})"
   }
 }
 
 // No column has a default. With one, a misspelled heading could turn an evening into a daytime.
-pub data Row { name: Label, date: lunar.Date, time: Time, preparation_days: PreparationDays }
+pub data Row { name: Label, date: lunar.Period, time: Time, preparation_days: PreparationDays }
 pub Row is csv.Csv
 
 pub fn read_sheet(text: Str) -> Events {

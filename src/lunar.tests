@@ -76,3 +76,7 @@ test "what isn't a run is refused" {
 test "a period reads back as it's written" (period: Period) {
   expect period_of("{period}") == period
 }
+
+test "a date in an older book is read as the same single day" (date: Date) {
+  expect period_of("{date}") == :single(date)
+}

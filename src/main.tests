@@ -701,6 +701,105 @@ test "each evening ends up on its civil day, whatever the committee decides" wit
   })
 }
 
+test "with no announcement, a run has no dates, and follows a single day and shorter runs"
+    with scenarios {
+  with_tool(() => {
+    write_events([
+      "Korban,10 to 13 Zulhijah 1448,daytime,30",
+      "Korban,10 Zulhijah 1448,daytime,0",
+      "Korban,10 to 11 1448-12,daytime,0",
+    ])
+    expect output_of("events events.csv --today 2027-01-31") == """
+      Started a new book.
+
+      Changed notices:
+      - Korban (10 Zulhijah 1448)
+        Not final: no dates until an announcement is recorded.
+      - Korban (10 to 11 Zulhijah 1448)
+        Not final: no dates until an announcement is recorded.
+      - Korban (10 to 13 Zulhijah 1448)
+        Not final: no dates until an announcement is recorded.
+
+      No announcement is recorded, so no date can be worked out yet.
+
+      """
+  })
+}
+
+test "a sheet is refused for a run that begins on a 30th, or doesn't end after it begins"
+    with scenarios {
+  (date, reason) = each(
+    ("last Ramadan 1448 to 30 Ramadan 1448", "a run must end after it begins"),
+    ("28 to 3 Syawal 1448", "a run must end after it begins"),
+    (
+      "30 Ramadan 1448 to 2 Syawal 1448",
+      "a run can't begin on a 30th, which its month may not have",
+    ),
+  )
+
+  with_tool(() => {
+    write_events(["Tarawih,1 to last Ramadan 1448,evening,7", "Office closed,{date},daytime,0"])
+    expect_refusal("events events.csv", "the sheet has a mistake: date: {reason}, on line 3")
+  })
+}
+
+test "two spellings of a run are the same event" with scenarios {
+  with_tool(() => {
+    rows: List<Text> = [
+      "Tarawih,1 to last Ramadan 1448,evening,7",
+      "Tarawih,1 1448-09 to 30 Ramadhan 1448,evening,7",
+    ]
+
+    write_events(rows[..1])
+    _ = output_of("events events.csv")
+    write_events(rows[1..])
+    expect output_of("events events.csv").starts_with(no_changes)
+    write_events(rows)
+    expect_refusal(
+      "events events.csv",
+      "the sheet has a mistake: Tarawih (evenings of 1 to last Ramadan 1448) is listed twice",
+    )
+  })
+}
+
+test "a run's notice gives its lengths, its ends and its projected dates" with scenarios {
+  with_tool(() => {
+    _ = output_of("project projection.csv")
+    _ = output_of("announce Syaaban-1448 2027-01-09")
+    write_events([
+      "Tarawih,1 to last Ramadan 1448,evening,7",
+      "Vigil,1 Ramadan 1448 to last Zulkaedah 1448,evening,0",
+      "Zakat,29 to last Ramadan 1448,daytime,0",
+    ])
+    expect output_of("events events.csv").starts_with("""
+      Changed notices:
+      - Tarawih (evenings of 1 to last Ramadan 1448)
+        Not final: 29 or 30 evenings.
+        First: Sat 2027-02-06 or Sun 2027-02-07.
+        Last: Sat 2027-03-06 to Mon 2027-03-08.
+        Projected for Sun 2027-02-07 to Mon 2027-03-08.
+        Prepare from Sat 2027-01-30.
+      - Vigil (evenings of 1 Ramadan 1448 to last Zulkaedah 1448)
+        Not final: 87 to 90 evenings.
+        First: Sat 2027-02-06 or Sun 2027-02-07.
+        Last: Mon 2027-05-03 to Fri 2027-05-07.
+      - Zakat (29 to last Ramadan 1448)
+        Not final: 1 or 2 days.
+
+      """)
+
+    _ = output_of("announce Ramadan-1448 2027-02-08")
+    expect output_of("announce Syawal-1448 2027-03-09").contains("""
+      - Zakat (29 to last Ramadan 1448)
+        Final: 1 day.
+        First: Mon 2027-03-08.
+        Last: Mon 2027-03-08.
+        Release Tue 2027-03-09.
+
+      """)
+  })
+}
+
 type Step =
   | announce(AnnouncedMonth, Slip)
   | withdraw(AnnouncedMonth)

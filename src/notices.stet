@@ -9,14 +9,14 @@ import ./outlook { Dates, Outlook }
 pub data Notice {
   outlook: Outlook,
   preparation_days: PreparationDays,
-  projected: civil.Day?,  // A final notice has none, so that a new projection can't change it.
+  projected: Range?,  // A final notice has none, so that a new projection can't change it.
 }
 
 // Returns none if the book doesn't list the event.
 pub fn of_event(book: Book, event: Event) -> Notice? {
   claim (result is not none) == book.events.has(event)
   claim if result is some(notice) {
-    notice.outlook == outlook.of(book.announced, event.date, event.time)
+    notice.outlook == event.outlook(book.announced)
       and book.events.get(event) == notice.preparation_days
   }
 
@@ -24,13 +24,13 @@ pub fn of_event(book: Book, event: Event) -> Notice? {
     if notice.outlook.is_final {
       notice.projected is none
     } else {
-      notice.projected == book.projection.day_of(event)
+      notice.projected == book.projection.days_of(event)
     }
   }
 
   preparation_days = try book.events.get(event)
-  seen = outlook.of(book.announced, event.date, event.time)
-  projected = if seen.is_final { none } else { book.projection.day_of(event) }
+  seen = event.outlook(book.announced)
+  projected = if seen.is_final { none } else { book.projection.days_of(event) }
   Notice { outlook: seen, preparation_days, projected }
 }
 
@@ -52,7 +52,8 @@ pub proof fn final_notices_stand(before: Book, after: Book, event: Event) {
     of_event(after, event) == was
   }
 
-  outlook.outlook_only_narrows(before.announced, after.announced, event.date, event.time)
+  outlook.outlook_only_narrows(before.announced, after.announced, event.date.first(), event.time)
+  outlook.outlook_only_narrows(before.announced, after.announced, event.date.last(), event.time)
 }
 
 // Counts back from the earliest date, so that all is ready whichever date it turns out to be.
@@ -157,10 +158,11 @@ pub proof fn instructions_are_enough(was: Dates, now: Dates, day: Int) {
 pub proof fn announcing_only_releases(earlier: Calendar, later: Calendar, event: Event) {
   require earlier.leads_to(later)
 
-  spec wide = outlook.of(earlier, event.date, event.time).dates
-  spec narrow = outlook.of(later, event.date, event.time).dates
+  spec wide = event.outlook(earlier).dates
+  spec narrow = event.outlook(later).dates
   claim reopened_dates(wide, narrow).is_empty()
   claim released_dates(narrow, wide).is_empty()
 
-  outlook.outlook_only_narrows(earlier, later, event.date, event.time)
+  outlook.outlook_only_narrows(earlier, later, event.date.first(), event.time)
+  outlook.outlook_only_narrows(earlier, later, event.date.last(), event.time)
 }

@@ -48,6 +48,17 @@ pub fn Dates.range(self) -> Range? {
   }
 }
 
+// Whether the event can't begin on the earliest of these days, or can't end on the latest.
+pub fn Dates.rules_out(self, days: Range) -> Bool {
+  match self {
+    :unknown => false
+    :within(range) | :only_if_long(range) =>
+      not (range.has(days.earliest) and range.has(days.latest))
+    :not_held => true
+    :run(run) => not (run.first.has(days.earliest) and run.last.has(days.latest))
+  }
+}
+
 pub data Outlook { dates: Dates, is_final: Bool }
 
 pub fn of(calendar: Calendar, date: lunar.Date, time: Time) -> Outlook {

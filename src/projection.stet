@@ -2,10 +2,10 @@
 import csv
 import time
 import ./calendar { Calendar, Start }
-import ./civil
+import ./civil { Range }
 import ./events { Event }
 import ./lunar { MonthNumber }
-import ./outlook
+import ./outlook { Time }
 import ./sheet
 
 // The calendar is private, so that no other module can take it for the announced one.
@@ -67,18 +67,32 @@ pub fn Projection.start_of(self, month: MonthNumber) -> civil.Day? {
   try @calendar.recorded_start(month)
 }
 
+// Returns the event's days, if the projection gives both its first and its last.
+pub fn Projection.days_of(self, event: Event) -> Range? {
+  spec first = @day_of(event.date.first(), event.time)
+  spec last = @day_of(event.date.last(), event.time)
+  claim match result {
+    some(days) => first == days.earliest and last == days.latest
+    none => first is none or last is none
+  }
+
+  earliest = try @day_of(event.date.first(), event.time)
+  latest = if event.date is :run(run) { try @day_of(run.last, event.time) } else { earliest }
+  Range { earliest, latest }
+}
+
 // Returns none if the projection leaves out a month that decides the date, or has no such day.
-pub fn Projection.day_of(self, event: Event) -> civil.Day? {
-  spec month = event.date.month.number
+fn Projection.day_of(self, date: lunar.Date, time_of_day: Time) -> civil.Day? {
+  spec month = date.month.number
   claim every day: Int {
-    daytime = if event.time is :evening { day + 1 } else { day }
-    (result == day) == match event.date.day {
+    daytime = if time_of_day is :evening { day + 1 } else { day }
+    (result == day) == match date.day {
       :numbered(number) => @lists(month, daytime - number + 1)
       :thirtieth => @lists(month, daytime - 29) and @lists(month + 1, daytime + 1)
       :last => @lists(month + 1, daytime + 1)
     }
   }
 
-  projected = outlook.of(@calendar, event.date, event.time)
+  projected = outlook.of(@calendar, date, time_of_day)
   if projected.is_final { projected.dates.range()?.earliest } else { none }
 }

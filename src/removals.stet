@@ -15,13 +15,13 @@ spec fn may_replace(book: Book, listed: Events, event: Event, other: Event) -> B
 }
 
 spec fn may_fall_on(book: Book, event: Event, day: Int) -> Bool {
-  outlook.of(book.announced, event.date, event.time).dates.names(day)
+  event.outlook(book.announced).dates.names(day)
 }
 
 spec fn frees(book: Book, listed: Events, today: Int, event: Event, day: Int) -> Bool {
   not listed.has(event)
     and may_fall_on(book, event, day)
-    and outlook.of(book.announced, event.date, event.time).dates.range() is some(held)
+    and event.outlook(book.announced).dates.range() is some(held)
     and today <= held.latest
     and every other, _ in listed {
       if may_replace(book, listed, event, other) { not may_fall_on(book, other, day) }
@@ -64,7 +64,7 @@ pub fn released_dates(book: Book, listed: Events, today: civil.Day) -> Map<Event
   released
 }
 
-// Whatever the committee goes on to decide, she hasn't been told to release the day on which her
+// Whatever the committee goes on to decide, she hasn't been told to release a day on which her
 // event is held, once she has changed its date and time, or its name.
 pub proof fn its_day_is_never_released(
   book: Book,
@@ -77,13 +77,15 @@ pub proof fn its_day_is_never_released(
   require listed.has(now)
   require now == Event { ..was, date: now.date, time: now.time }
     or (now == Event { ..was, name: now.name } and not book.events.has(now))
-  require book.announced.could_become(truth), now.date.month.number + 1 < truth.size
-  claim if released_dates(book, listed, today).get(was) is some(ranges)
-      and outlook.true_day(truth, now.date, now.time) is some(day) {
-    not civil.covers(ranges, day)
+  require book.announced.could_become(truth), now.date.last().month.number + 1 < truth.size
+  claim if released_dates(book, listed, today).get(was) is some(ranges) {
+    every day: Int {
+      if now.falls_on(truth, day) { not civil.covers(ranges, day) }
+    }
   }
 
-  outlook.outlook_comes_true(book.announced, truth, now.date, now.time)
+  outlook.outlook_comes_true(book.announced, truth, now.date.first(), now.time)
+  outlook.outlook_comes_true(book.announced, truth, now.date.last(), now.time)
 }
 
 // Thousands of events may share a name, so their dates are put together just once.

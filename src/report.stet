@@ -127,12 +127,9 @@ fn event_notice(event: Event, notice: Notice) -> Text {
   }
 
   var text = "{event}\n  {if notice.outlook.is_final { "Final" } else { "Not final" }}: {dates}."
-  if notice.projected is some(day) {
-    is_possible = notice.outlook.dates is :unknown
-      or (notice.outlook.dates.range() is some(range) and range.has(day))
-    text.add(
-      "\n  Projected for {day_text(day)}{if is_possible { "" } else { ", which is ruled out" }}."
-    )
+  if notice.projected is some(days) {
+    verdict = if notice.outlook.dates.rules_out(days) { ", which is ruled out" } else { "" }
+    text.add("\n  Projected for {days.joined_by("and")}{verdict}.")
   }
 
   if notice.preparation_days > 0 and notice.prepare_from() is some(day) {
