@@ -83,36 +83,43 @@ pub proof fn overdue_months_have_passed(
   }
 }
 
-// Returns the coming events that have to hold two or more dates, in the order that they happen.
+// Returns the coming events that hold two or more dates and may not need them all, in the order
+// that they happen.
 pub fn open_bookings(book: Book, today: civil.Day) -> List<Event> {
   claim every event: Event {
     result.has(event)
       == (notices.of_event(book, event) is some(notice)
         and notice.outlook.dates.range() is some(range)
         and range.earliest < range.latest
-        and today <= range.latest)
+        and today <= range.latest
+        and if notice.outlook.dates is :run(run) {
+          run.first.earliest < run.first.latest or run.last.earliest < run.last.latest
+        })
   }
 
   book.events_in_order().filter(event => {
-    book.dates_of(event).range() is some(range) and range.size() >= 2 and today <= range.latest
+    dates = book.dates_of(event)
+    dates.range() is some(held)
+      and today <= held.latest
+      and if dates is :run(run) { run.needed() != held } else { held.size() >= 2 }
   })
 }
 
-// Returns the coming events whose preparation should have begun.
+// Returns the events that may be yet to begin, and whose preparation should have begun.
 pub fn due_preparations(book: Book, today: civil.Day) -> List<Event> {
   claim every event: Event {
     result.has(event)
       == (book.events.get(event) is some(days)
         and days > 0
-        and event.outlook(book.announced).dates.range() is some(range)
+        and event.outlook(book.announced).dates.first() is some(range)
         and range.earliest - days <= today <= range.latest)
   }
 
-  // An event that may fall within its preparation time from today is never left out.
+  // An event that may begin within its preparation time from today is never left out.
   claim every event, days in book.events {
     dates = event.outlook(book.announced).dates
     every day: Int {
-      if days > 0 and dates.names(day) and today <= day <= today + days { result.has(event) }
+      if days > 0 and dates.may_begin_on(day) and today <= day <= today + days { result.has(event) }
     }
   }
 
@@ -120,7 +127,7 @@ pub fn due_preparations(book: Book, today: civil.Day) -> List<Event> {
     notices.of_event(book, event) is some(notice)
       and notice.preparation_days > 0
       and notice.prepare_from() is some(from)
-      and notice.outlook.dates.range() is some(range)
+      and notice.outlook.dates.first() is some(range)
       and from <= today <= range.latest
   })
 }

@@ -48,6 +48,19 @@ pub fn Dates.range(self) -> Range? {
   }
 }
 
+pub spec fn Dates.may_begin_on(self, day: Int) -> Bool {
+  if self is :run(run) { run.first.earliest <= day <= run.first.latest } else { @names(day) }
+}
+
+// The dates on which the event may begin. For a single day, that's all of them.
+pub fn Dates.first(self) -> Range? {
+  claim every day: Int {
+    @may_begin_on(day) == (result is some(range) and range.earliest <= day <= range.latest)
+  }
+
+  if self is :run(run) { run.first } else { @range() }
+}
+
 // Whether the event can't begin on the earliest of these days, or can't end on the latest.
 pub fn Dates.rules_out(self, days: Range) -> Bool {
   match self {

@@ -72,7 +72,12 @@ fn observation(book: Book, today: civil.Day) -> Text {
 
 fn booking(event: Event, dates: Dates) -> Text {
   range = dates.range() else panic("an open booking has dates")
-  "{event}\n  Hold {count_of(range.size(), event.time)}: {range.joined_by("and")}."
+  var text = "{event}\n  Hold {count_of(range.size(), event.time)}: {range.joined_by("and")}."
+  if dates is :run(run) and run.needed() is some(needed) {
+    text.add("\n  Needed in any case: {needed.joined_by("and")}.")
+  }
+
+  text
 }
 
 fn section(title: Str, items: [Text]) -> Text {
