@@ -1143,10 +1143,14 @@ fn cause_of(step: Step) -> Text {
   }
 }
 
-// Starts with an event of every kind in every month, and compares each byte that's printed.
+// Starts with an event of every kind in every month, and some runs, and compares each byte that's
+// printed.
 fn expect_as_modeled(today: Today, steps: [Step]) {
   var expected = Model { today }
-  for index, event in model.every_event(:talk) { expected.events[event] = [0, 1, 20][index % 3] }
+  for index, event in model.every_event(:talk) + model.some_runs(:feast) {
+    expected.events[event] = [0, 1, 20][index % 3]
+  }
+
   with_tool(() => {
     write_file("events.csv", expected.events_sheet())
     _ = output_of("events events.csv")

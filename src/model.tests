@@ -97,7 +97,18 @@ pub table EventName | word: Str {
   talk              | "Talk"
 }
 
-pub data ModelEvent { name: EventName, month: EventMonth, day: EventDay, is_evening: Bool }
+pub data RunEnd { month: EventMonth, day: EventDay } where day is not :thirtieth
+
+// A run that the program has to refuse is left to the examples.
+pub data ModelEvent {
+  name: EventName,
+  month: EventMonth,
+  day: EventDay,
+  is_evening: Bool,
+  end: RunEnd? = none,
+}
+  where end is not some(last)
+    or (day is not :thirtieth and (month, Int(day)) < (last.month, Int(last.day)))
 
 pub fn every_event(name: EventName) -> List<ModelEvent> {
   var events = List<ModelEvent>()
@@ -110,10 +121,46 @@ pub fn every_event(name: EventName) -> List<ModelEvent> {
   events
 }
 
-fn ModelEvent.lunar_date(self) -> Text { "{@day.word} {month_names[@month]}" }
+// Runs within a month, into the next one and across several.
+pub fn some_runs(name: EventName) -> List<ModelEvent> {
+  var runs = List<ModelEvent>()
+  for month in 1..=5 {
+    shapes: [(EventDay, RunEnd); 4] = [
+      (:first, RunEnd { month, day: :last }),
+      (:twenty_ninth, RunEnd { month, day: :last }),
+      (:last, RunEnd { month: month + 1, day: :first }),
+      (:first, RunEnd { month: min(month + 3, 6), day: :middle }),
+    ]
+
+    for (day, end) in shapes {
+      runs.push(ModelEvent { name, month, day, is_evening: month % 2 == 0, end })
+    }
+  }
+
+  runs
+}
+
+// The ends of a run, as single events.
+fn ModelEvent.first(self) -> ModelEvent { ModelEvent { ..self, end: none } }
+
+fn ModelEvent.last(self) -> ModelEvent {
+  end = @end else return self
+  ModelEvent { ..self, month: end.month, day: end.day, end: none }
+}
+
+fn ModelEvent.lunar_date(self) -> Text {
+  first = "{@day.word} {month_names[@month]}"
+  end = @end else return first
+  "{if end.month == @month { @day.word } else { first }} to {@last().lunar_date()}"
+}
+
+fn ModelEvent.unit(self, count: Int) -> Text {
+  "{if @is_evening { "evening" } else { "day" }}{if count > 1 { "s" } else { "" }}"
+}
 
 fn ModelEvent.title(self) -> Text {
-  "{@name.word} ({if @is_evening { "evening of " } else { "" }}{@lunar_date()})"
+  if not @is_evening { return "{@name.word} ({@lunar_date()})" }
+  "{@name.word} ({if @end is none { "evening" } else { "evenings" }} of {@lunar_date()})"
 }
 
 // Returns none if the month turns out too short.
@@ -124,7 +171,16 @@ fn ModelEvent.day_in(self, starts: [Int]) -> Int? {
   starts[@month] + number - (if @is_evening { 2 } else { 1 })
 }
 
+fn ModelEvent.days_in(self, starts: [Int]) -> List<Int> {
+  (some(first), some(last)) = (@first().day_in(starts), @last().day_in(starts)) else return []
+  List.filled_by(last - first + 1, index => first + index)
+}
+
 fn ModelEvent.is_decided_by(self, starts: Map<Int, Int>) -> Bool {
+  if @end is not none {
+    return @first().is_decided_by(starts) and @last().is_decided_by(starts)
+  }
+
   (@day is :last or starts.has(@month))
     and (@day is not (:last | :thirtieth) or starts.has(@month + 1))
 }
@@ -174,32 +230,47 @@ pub fn Model.projection_sheet(self) -> Text {
 
 fn Model.starts(self, month: Int) -> List<Int> { distinct(@futures.map(starts => starts[month])) }
 
-fn Model.days_of(self, event: ModelEvent) -> List<Int> {
-  distinct(@futures.filter_map(starts => event.day_in(starts)))
+// Lists the event's days in each future.
+fn Model.outcomes(self, event: ModelEvent) -> List<List<Int>> {
+  Set.of(@futures.map(starts => event.days_in(starts))).keys()
 }
 
-// Puts each month's events in the order that they'd happen, if it's as long as it still can be.
-// Those that still wouldn't be held come last, and those that happen together go by name.
-fn Model.in_order(self) -> List<ModelEvent> {
+fn Model.days_of(self, event: ModelEvent) -> List<Int> {
+  distinct(@outcomes(event).flat_map(days => days))
+}
+
+// Puts each month's events in the order that they'd begin, if it's as long as it still can be.
+// Those that still wouldn't be held come last, and those that begin together go by name.
+fn Model.in_order(self, events: [ModelEvent]) -> List<ModelEvent> {
   futures = if @announced.is_empty() { futures_of(Map.of_pairs([(0, 0)])) } else { @futures }
-  var events = List<ModelEvent>()
+  var ordered = List<ModelEvent>()
   for month in 1..=6 {
     longest = futures.max_by(starts => starts[month + 1] - starts[month]) else panic("one fits")
-    by_name = every_event(:feast) + every_event(:talk)
-    events.append(by_name.filter(event => event.month == month).sorted_by(event => {
-      day = event.day_in(longest) else if event.is_evening { 1000 } else { 1001 }
-      (day, event.is_evening)
+    ordered.append(events.filter(event => event.month == month).sorted_by(event => {
+      day = event.first().day_in(longest) else if event.is_evening { 1000 } else { 1001 }
+      end = event.end.map(end => (Int(end.month), Int(end.day))) else (0, 0)
+      (day, event.is_evening, event.name.word, Int(event.day), end)
     }))
   }
 
-  events
+  ordered
 }
 
-fn Model.listed(self) -> List<ModelEvent> { @in_order().filter(event => @events.has(event)) }
+fn Model.listed(self) -> List<ModelEvent> { @in_order(@events.keys()) }
 
-fn Model.projected_day(self, event: ModelEvent) -> Int? {
-  if not event.is_decided_by(@projected) { return none }
-  try event.day_in((try futures_of(@projected).first()))
+fn Model.projected_days(self, event: ModelEvent) -> List<Int> {
+  if event.is_decided_by(@projected) { event.days_in(futures_of(@projected)[0]) } else { [] }
+}
+
+fn Model.length_text(self, run: ModelEvent) -> Text {
+  counts = distinct(@outcomes(run).map(days => days.size))
+  (fewest, most) = (counts[0], counts[counts.size - 1])
+  expect counts.size == most - fewest + 1
+  match counts.size {
+    1 => "{most} {run.unit(most)}"
+    2 => "{fewest} or {most} {run.unit(most)}"
+    else => "{fewest} to {most} {run.unit(most)}"
+  }
 }
 
 fn Model.notice(self, event: ModelEvent) -> Text {
@@ -210,15 +281,21 @@ fn Model.notice(self, event: ModelEvent) -> Text {
     text.add("no dates until an announcement is recorded.")
   } else if days.is_empty() {
     text.add("not held, as the month has 29 days.")
+  } else if event.end is not none {
+    text.add("{@length_text(event)}.")
+    text.add("\n  First: {days_text(@days_of(event.first()), "or")}.")
+    text.add("\n  Last: {days_text(@days_of(event.last()), "or")}.")
   } else {
     may_lapse = @futures.any(starts => event.day_in(starts) is none)
     if event.is_evening { text.add("the evening of ") }
     text.add(days_text(days, "or") + if may_lapse { ", if the month has 30 days." } else { "." })
   }
 
-  if not is_final and @projected_day(event) is some(day) {
-    is_ruled_out = not @announced.is_empty() and not days.has(day)
-    text.add("\n  Projected for {day_text(day)}")
+  projected = @projected_days(event)
+  if not is_final and projected.first() is some(first) and projected.last() is some(last) {
+    is_ruled_out = not @announced.is_empty()
+      and not (@days_of(event.first()).has(first) and @days_of(event.last()).has(last))
+    text.add("\n  Projected for {days_text(projected, "and")}")
     text.add(if is_ruled_out { ", which is ruled out." } else { "." })
   }
 
@@ -259,13 +336,24 @@ fn Model.outstanding(self) -> Text {
   for event in @listed() {
     days = @days_of(event)
     if days.all(day => day < @today) { continue }
-    if @events[event] > 0 and days.any(day => day - @events[event] <= @today) {
+    firsts = @days_of(event.first())
+    if @events[event] > 0
+        and firsts.any(day => day >= @today)
+        and firsts.any(day => day - @events[event] <= @today) {
       preparations.push(event.title())
     }
 
-    if days.size > 1 {
-      unit = if event.is_evening { "evenings" } else { "days" }
-      bookings.push("{event.title()}\n  Hold {days.size} {unit}: {days_text(days, "and")}.")
+    outcomes = @outcomes(event)
+    needed = days.filter(day => outcomes.all(outcome => outcome.has(day)))
+    if days.size > 1 and needed != days {
+      hold = "Hold {days.size} {event.unit(days.size)}: {days_text(days, "and")}."
+      in_any_case = if needed.is_empty() {
+        ""
+      } else {
+        "\n  Needed in any case: {days_text(needed, "and")}."
+      }
+
+      bookings.push("{event.title()}\n  {hold}{in_any_case}")
     }
   }
 
@@ -332,7 +420,8 @@ pub fn Model.changes_since(self, before: Model) -> Text {
     changed.push(text)
   }
 
-  changed.append(@in_order().filter_map(event => @changed_notice(event, before)))
+  events = @in_order(Set.of(@events.keys() + before.events.keys()).keys())
+  changed.append(events.filter_map(event => @changed_notice(event, before)))
   section("Changed notices", changed)
 }
 
