@@ -21,6 +21,12 @@ for day in (15, 16):
         print("name,date,time,preparation_days", file=sheet)
         for index in range(20000): print(f"Talk,{day} {month(index)},evening,9", file=sheet)
 
+for name, day in (("runs.csv", 1), ("shorter.csv", 2)):
+    with open(name, "w") as sheet:
+        print("name,date,time,preparation_days", file=sheet)
+        for index in range(20000):
+            print(f"Run {index},{day} {month(index)} to last 9999-12,daytime,9", file=sheet)
+
 history = [
     {"entered_on": "2027-01-09", "action": {"announced": {"month": month(index), "first_day": first_day(index)}}}
     for index in range(1200)
@@ -55,3 +61,12 @@ crescent events talks16.csv
 { printf 'From the events sheet.\n\n'; sed '/^$/,$d' out; } > expected
 crescent changes
 cmp out expected
+
+# 20,000 runs go on to the end of the calendar. Each then loses its first day, and releases one date.
+crescent events runs.csv
+[ "$(grep -c '^  Needed in any case' out)" = 20000 ]
+crescent events shorter.csv
+[ "$(grep -c '^  Release ... ....-..-..\.$' out)" = 20000 ]
+crescent announce 9999-12 "$(cat last_start)"
+crescent status
+[ "$(grep -c '^  First' out)" = 20000 ]
