@@ -137,6 +137,16 @@ pub proof fn start_ranges_only_narrow(before: Calendar, after: Calendar, month: 
   }
 }
 
+// Each end of a later month's range is 29 to 30 days on for each month between.
+pub proof fn start_ranges_keep_step(calendar: Calendar, month: MonthNumber, later: MonthNumber) {
+  require month <= later
+  claim if calendar.start_range(month) is some(starts)
+      and calendar.start_range(later) is some(next) {
+    can_span(later - month, next.earliest - starts.earliest)
+      and can_span(later - month, next.latest - starts.latest)
+  }
+}
+
 // Whether `truth` is one way that things could turn out: it lists the first day of every month,
 // each month has 29 or 30 days, and it agrees with all that's recorded.
 pub spec fn Calendar.could_become(self, truth: [Int]) -> Bool {
@@ -162,45 +172,65 @@ pub proof fn truth_is_allowed(calendar: Calendar, truth: [Int], month: Int) {
   }
 }
 
-proof fn real_months_add_up(truth: [Int], from: Int, to: Int) {
+pub proof fn real_months_add_up(truth: [Int], from: Int, to: Int) {
   require has_real_months(truth), 0 <= from <= to < truth.size
   claim 29 * (to - from) <= truth[to] - truth[from] <= 30 * (to - from)
 
   if from < to { real_months_add_up(truth, from, to - 1) }
 }
 
-// Whether the month could start on `start`, and the next month on `end`.
-pub spec fn Calendar.allows_month(self, month: Int, start: Int, end: Int) -> Bool {
-  @allows(month, start) and @allows(month + 1, end) and 29 <= end - start <= 30
+// Whether `month` could start on `start`, and `later` on `later_start` as well.
+pub spec fn Calendar.allows_both(
+  self,
+  month: Int,
+  start: Int,
+  later: Int,
+  later_start: Int,
+) -> Bool {
+  @allows(month, start)
+    and @allows(later, later_start)
+    and can_span(later - month, later_start - start)
 }
 
-// Returns a way that things could turn out in which the month has this start and this end. So the
-// calendar allows nothing that can't happen.
-pub spec fn Calendar.truth_with(self, month: MonthNumber, start: Int, end: Int) -> [Int] {
+// Returns a way that things could turn out in which two months have these starts. So the calendar
+// allows nothing that can't happen.
+pub spec fn Calendar.truth_with(
+  self,
+  month: MonthNumber,
+  start: Int,
+  later: MonthNumber,
+  later_start: Int,
+) -> [Int] {
   claim result.size == lunar.last_month + 2
-  claim if month <= lunar.last_month and @allows_month(month, start, end) {
-    @could_become(result) and result[month] == start and result[month + 1] == end
+  claim if @allows_both(month, start, later, later_start) {
+    @could_become(result) and result[month] == start and result[later] == later_start
   }
 
-  range_list(0, lunar.last_month + 2).map(other => latest_start(@starts, month, start, end, other))
+  range_list(0, lunar.last_month + 2)
+    .map(other => latest_start(@starts, month, start, later, later_start, other))
 }
 
-// The latest day on which `other` can start, given `starts`, and the start and end of one month.
-spec fn latest_start(starts: [Start], month: Int, start: Int, end: Int, other: Int) -> Int {
-  claim result <= bound_by_month(month, start, end, other)
+// The latest day on which `other` can start, given `starts` and two more.
+spec fn latest_start(
+  starts: [Start],
+  month: Int,
+  start: Int,
+  later: Int,
+  later_start: Int,
+  other: Int,
+) -> Int {
+  claim result <= bound(month, start, other) and result <= bound(later, later_start, other)
   claim every known in starts { result <= bound(known.month, known.day, other) }
-  claim result == bound_by_month(month, start, end, other)
+  claim result == bound(month, start, other)
+    or result == bound(later, later_start, other)
     or any known in starts { result == bound(known.month, known.day, other) }
 
-  known = starts.last() else return bound_by_month(month, start, end, other)
+  known =
+    starts.last() else return min(bound(month, start, other), bound(later, later_start, other))
   min(
     bound(known.month, known.day, other),
-    latest_start(starts[..starts.size - 1], month, start, end, other),
+    latest_start(starts[..starts.size - 1], month, start, later, later_start, other),
   )
-}
-
-spec fn bound_by_month(month: Int, start: Int, end: Int, other: Int) -> Int {
-  min(bound(month, start, other), bound(month + 1, end, other))
 }
 
 // The latest day on which `other` can start, going by one month's start alone.

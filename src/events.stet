@@ -14,17 +14,36 @@ pub type PreparationDays = Int where 0 <= it <= 3_652_424
 
 pub type Events = Map<Event, PreparationDays>
 
-// Whether this is one of the event's days, if `truth` lists every month's first day.
-pub spec fn Event.falls_on(self, truth: [Int], day: Int) -> Bool {
-  outlook.true_day(truth, @date.first(), @time) is some(first)
-    and outlook.true_day(truth, @date.last(), @time) is some(last)
-    and first <= day <= last
-}
-
 pub fn Event.outlook(self, announced: Calendar) -> Outlook {
+  // Other claims are stated in terms of this function, so it needs its own.
+  claim if @date is :single(date) { result == outlook.of(announced, date, @time) }
+  claim if @date is :run(run) { result == runs.outlook_of(announced, run, @time) }
+
   match @date {
     :single(date) => outlook.of(announced, date, @time)
     :run(run) => runs.outlook_of(announced, run, @time)
+  }
+}
+
+// Whether this is one of the event's days, if `truth` lists every month's first day.
+pub spec fn Event.falls_on(self, truth: [Int], day: Int) -> Bool {
+  match @date {
+    :single(date) => outlook.true_day(truth, date, @time) == day
+    :run(run) => runs.has_day(truth, run, @time, day)
+  }
+}
+
+// Whatever the committee goes on to decide, each day of the event is one that she was told to hold.
+pub proof fn every_day_is_held(known: Calendar, truth: [Int], event: Event) {
+  require not known.starts.is_empty()
+  require known.could_become(truth), event.date.last().month.number + 1 < truth.size
+  claim every day: Int {
+    if event.falls_on(truth, day) { event.outlook(known).dates.names(day) }
+  }
+
+  match event.date {
+    :single(date) => outlook.outlook_comes_true(known, truth, date, event.time)
+    :run(run) => runs.run_comes_true(known, truth, run, event.time)
   }
 }
 

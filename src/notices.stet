@@ -5,6 +5,7 @@ import ./civil { Range }
 import ./events { Event, PreparationDays }
 import ./lunar { MonthNumber }
 import ./outlook { Dates, Outlook }
+import ./runs
 
 pub data Notice {
   outlook: Outlook,
@@ -52,8 +53,11 @@ pub proof fn final_notices_stand(before: Book, after: Book, event: Event) {
     of_event(after, event) == was
   }
 
-  outlook.outlook_only_narrows(before.announced, after.announced, event.date.first(), event.time)
-  outlook.outlook_only_narrows(before.announced, after.announced, event.date.last(), event.time)
+  match event.date {
+    :single(date) =>
+      outlook.outlook_only_narrows(before.announced, after.announced, date, event.time)
+    :run(run) => runs.run_only_narrows(before.announced, after.announced, run, event.time)
+  }
 }
 
 // Counts back from the earliest date, so that all is ready whichever date it turns out to be.
@@ -163,6 +167,28 @@ pub proof fn announcing_only_releases(earlier: Calendar, later: Calendar, event:
   claim reopened_dates(wide, narrow).is_empty()
   claim released_dates(narrow, wide).is_empty()
 
-  outlook.outlook_only_narrows(earlier, later, event.date.first(), event.time)
-  outlook.outlook_only_narrows(earlier, later, event.date.last(), event.time)
+  match event.date {
+    :single(date) => outlook.outlook_only_narrows(earlier, later, date, event.time)
+    :run(run) => runs.run_only_narrows(earlier, later, run, event.time)
+  }
+}
+
+// However much more is announced, a date that was needed in any case is never released.
+pub proof fn needed_dates_are_never_released(
+  first: Calendar,
+  before: Calendar,
+  after: Calendar,
+  event: Event,
+  day: Int,
+) {
+  require first.leads_to(before), before.leads_to(after), event.outlook(first).dates.needs(day)
+  claim not civil.covers(
+    released_dates(event.outlook(before).dates, event.outlook(after).dates),
+    day,
+  )
+
+  if event.date is :run(run) {
+    runs.run_only_narrows(first, before, run, event.time)
+    runs.run_only_narrows(before, after, run, event.time)
+  }
 }

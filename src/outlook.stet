@@ -18,7 +18,7 @@ pub type Dates =
 
 // The dates on which a run may begin and end, and how many days it may have.
 pub data RunDates { first: Range, last: Range, lengths: Lengths }
-  where first.earliest <= last.latest
+  where first.earliest <= last.earliest and first.latest <= last.latest
 
 pub data Lengths { shortest: Int, longest: Int }
 
@@ -26,6 +26,11 @@ pub fn RunDates.held(self) -> Range { Range { earliest: @first.earliest, latest:
 
 // Returns the dates that the run has however the months turn out.
 pub fn RunDates.needed(self) -> Range? { Range.of_ends(@first.latest, @last.earliest) }
+
+// Whether this day is one of those that are given as needed in any case.
+pub spec fn Dates.needs(self, day: Int) -> Bool {
+  self is :run(run) and run.needed() is some(needed) and needed.earliest <= day <= needed.latest
+}
 
 // Whether this day is one of the dates that are given.
 pub spec fn Dates.names(self, day: Int) -> Bool {
@@ -179,22 +184,32 @@ pub proof fn every_date_can_happen(known: Calendar, date: lunar.Date, time: Time
   require of(known, date, time).dates.names(day)
   claim can_fall_on(known, date, time, day)
 
+  prove true_day(truth_for(known, date, time, day), date, time) == day
+}
+
+// Returns a way that things could turn out which puts the event on this day of its range.
+pub spec fn truth_for(known: Calendar, date: lunar.Date, time: Time, day: Int) -> [Int] {
+  claim result.size == lunar.last_month + 2
+  claim if of(known, date, time).dates.names(day) {
+    known.could_become(result) and true_day(result, date, time) == day
+  }
+
   // Choose a start and an end for the month that put the event on that day,
-  spec month = date.month.number
-  spec daytime = day + time.days_early
-  spec start = match date.day {
+  month = date.month.number
+  daytime = day + time.days_early
+  start = match date.day {
     :numbered(number) => daytime - number + 1
     :thirtieth => daytime - 29
     :last => if known.allows(month, daytime - 28) { daytime - 28 } else { daytime - 29 }
   }
 
-  spec end = match date.day {
+  end = match date.day {
     :numbered(_) => if known.allows(month + 1, start + 29) { start + 29 } else { start + 30 }
     :thirtieth | :last => daytime + 1
   }
 
   // and fill in the other months around them.
-  prove true_day(known.truth_with(month, start, end), date, time) == day
+  known.truth_with(month, start, month + 1, end)
 }
 
 // "If the month has 30 days" is said only while it may still have 29.
@@ -206,11 +221,11 @@ pub proof fn doubt_is_real(known: Calendar, date: lunar.Date, time: Time) {
   spec month = date.month.number
   if known.start_range(month) is some(starts) and known.start_range(month + 1) is some(ends) {
     spec start = max(starts.earliest, ends.earliest - 29)
-    prove true_day(known.truth_with(month, start, start + 29), date, time) is none
+    prove true_day(known.truth_with(month, start, month + 1, start + 29), date, time) is none
   }
 }
 
-spec fn is_inside(inner: Range, outer: Range) -> Bool {
+pub spec fn is_inside(inner: Range, outer: Range) -> Bool {
   outer.earliest <= inner.earliest and inner.latest <= outer.latest
 }
 

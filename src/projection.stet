@@ -69,11 +69,14 @@ pub fn Projection.start_of(self, month: MonthNumber) -> civil.Day? {
 
 // Returns the event's days, if the projection gives both its first and its last.
 pub fn Projection.days_of(self, event: Event) -> Range? {
-  spec first = @day_of(event.date.first(), event.time)
-  spec last = @day_of(event.date.last(), event.time)
+  spec ends = match event.date {
+    :single(date) => (@day_of(date, event.time), @day_of(date, event.time))
+    :run(run) => (@day_of(run.first, event.time), @day_of(run.last, event.time))
+  }
+
   claim match result {
-    some(days) => first == days.earliest and last == days.latest
-    none => first is none or last is none
+    some(days) => ends.0 == days.earliest and ends.1 == days.latest
+    none => ends.0 is none or ends.1 is none
   }
 
   earliest = try @day_of(event.date.first(), event.time)

@@ -58,6 +58,14 @@ pub fn released_dates(book: Book, listed: Events, today: civil.Day) -> Map<Event
     if listed.has(event) or occasions.has((event.date, event.time)) { continue }
     held = book.dates_of(event).range() else continue
     if held.latest < today { continue }
+
+    // Its name is among the removed ones, so `needed` has the dates of every row with that name.
+    prove removed_names.has(event.name)
+    prove every day: Int {
+      (needed.get(event.name) is some(days) and days.has(day))
+        == any other, _ in listed { other.name == event.name and may_fall_on(book, other, day) }
+    }
+
     released[event] = if needed.get(event.name) is some(days) { held.outside(days) } else { [held] }
   }
 
@@ -84,8 +92,7 @@ pub proof fn its_day_is_never_released(
     }
   }
 
-  outlook.outlook_comes_true(book.announced, truth, now.date.first(), now.time)
-  outlook.outlook_comes_true(book.announced, truth, now.date.last(), now.time)
+  if not book.announced.starts.is_empty() { events.every_day_is_held(book.announced, truth, now) }
 }
 
 // Thousands of events may share a name, so their dates are put together just once.
