@@ -188,7 +188,10 @@ pub proof fn needed_dates_are_never_released(
   )
 
   if event.date is :run(run) {
+    // The date is still needed before this announcement,
     runs.run_only_narrows(first, before, run, event.time)
+
+    // and so it's needed, and held, after it.
     runs.run_only_narrows(before, after, run, event.time)
   }
 }
