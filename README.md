@@ -19,14 +19,20 @@ The last of those prints this, among other things:
     Changed notices:
     - Start of Ramadan 1448
       Final: Mon 2027-02-08, beginning at sunset on Sun 2027-02-07.
-    - First tarawih (evening of 1 Ramadan 1448)
-      Final: the evening of Sun 2027-02-07.
+    - Tarawih (evenings of 1 to last Ramadan 1448)
+      Not final: 29 or 30 evenings.
+      First: Sun 2027-02-07.
+      Last: Sun 2027-03-07 or Mon 2027-03-08.
+      Projected for Sun 2027-02-07 to Mon 2027-03-08.
       Prepare from Sun 2027-01-31.
       Release Sat 2027-02-06.
 
     Next observation: the evening of Mon 2027-03-08, for Syawal 1448.
 
     Bookings that must hold two or more dates:
+    - Tarawih (evenings of 1 to last Ramadan 1448)
+      Hold 30 evenings: Sun 2027-02-07 to Mon 2027-03-08.
+      Needed in any case: Sun 2027-02-07 to Sun 2027-03-07.
     - Raya open house (1 Syawal 1448)
       Hold 2 days: Tue 2027-03-09 and Wed 2027-03-10.
 
@@ -53,16 +59,23 @@ notices, leaves the kept ones alone, and any other replaces them.
 Both sheets are CSV in UTF-8. A projection has the columns `month` and `first_day`. Events have:
 
 - `name`
-- `date`, such as `27 Rejab 1448` or `last Ramadan 1448`
+- `date`, such as `27 Rejab 1448` or `last Ramadan 1448`, or a run of days
 - `time`, which is `daytime` or `evening`. The evening is the one that opens the lunar day (malam),
   so it's on the civil day before that day's daytime.
 - `preparation_days`, which may be 0
 
+A run is written as `last Ramadan 1448 to 3 Syawal 1448`, or within one month as
+`1 to last Ramadan 1448`. It's one event, held on every lunar day from its first to its last. It has
+to end after it begins, and can't begin on a 30th. An end on the 30th means `last`. You hold every
+date from its earliest first to its latest last, and "Needed in any case" gives those that it has
+however the months turn out. It's among the bookings only while it holds a date that it may not need.
+
 When a new sheet leaves an event out, you're told to release its dates, unless they have all passed.
 That leaves out each date of any event in the new sheet with the same name, and of any that it adds
 with the same lunar date and time. So a move from 9 or 10 March to 10 or 11 March releases only the
-9th, and correcting a name releases nothing. Do those in separate sheets, since an event whose name
-and date both change counts as another event.
+9th, shortening a run releases only what's cut off, and correcting a name releases nothing. Change
+a name and a date in separate sheets, since an event whose name and date both change counts as
+another event. For the same reason, give a run the name of the rows that it replaces.
 
 A month is written as `Ramadan 1448`, `Ramadan-1448` or `1448-09`. The names are Muharam, Safar,
 Rabiulawal, Rabiulakhir, Jamadilawal, Jamadilakhir, Rejab, Syaaban, Ramadan, Syawal, Zulkaedah and
@@ -94,32 +107,44 @@ Ranges:
   30th, and just while the month may have either length.
 - A new announcement never adds a date to a range, and never alters a final date.
 
+Runs:
+
+- "First" and "Last" are the ranges that the ends would have as single events, and a run is final
+  just when both of those would be.
+- However the months turn out, every day of a run is one that it holds, and its length is one of
+  those given. Each date that it holds, and each length that's given, can really happen.
+- The dates that are needed in any case are exactly those that the run has however the months turn
+  out. No later announcement releases one of them for that run, unless one is withdrawn first.
+- A new announcement never adds a length.
+
 Notices:
 
 - Every event has a notice, with its own preparation days, counted back from its earliest date.
 - A notice that isn't final has the date that the projection gives, if that lists the months which
-  decide it, and has the event's day. A projection alters nothing else, and neither it nor an
-  announcement alters a final notice.
+  decide it, and has the event's day. A run needs that for both ends. A projection alters nothing
+  else, and neither it nor an announcement alters a final notice. Whether a projected date is called
+  ruled out is only tested.
 - The changed notices are for exactly the events whose notices differ, and the months whose starts
   have become certain or final, or have stopped being so.
 - "Release" names exactly the dates that leave an event's range, and "Also hold" exactly those that
   join it. That's for an event that's listed both before and after a change, and neither is given if
   no announcement stands before it, or none after it.
-- A removed event releases exactly the dates that it had, less those of the events that the same
-  sheet adds with the same name, or the same lunar date and time. It releases none if its latest
-  date has passed.
-- So if an event's date or time is changed, or else its name, and the new row wasn't already listed,
-  the day on which it's held is never among those released for the old row, however the months turn
-  out.
+- A removed event releases exactly the dates that it had, less those of the new sheet's events with
+  the same name, and of those that it adds with the same lunar date and time. It releases none if
+  its latest date has passed.
+- So if an event's date or time is changed, no day on which it's held is among those released for
+  the old row, however the months turn out. The same goes if just its name is changed, and the new
+  row wasn't already listed.
 - The book that a command saves holds the changed notices of that very change, or if there are none,
   the ones that it held before. That `changes` prints them, and names the right command, is only
   tested.
 
 What's outstanding:
 
-- The open bookings are exactly the events with two or more dates, of which the latest hasn't passed.
-- The due preparations are exactly those that should have begun, for events whose latest date hasn't
-  passed.
+- The open bookings are exactly the events with two or more dates, of which the latest hasn't passed,
+  less the runs whose first and last dates are both certain.
+- The due preparations are exactly those that should have begun, for events whose latest first date
+  hasn't passed.
 - The next observation is the 29th of the month before the first unannounced month whose evening
   may still be to come.
 - The missing decisions are exactly the months between that one and the nearest announced month
@@ -137,9 +162,11 @@ book that breaks it is reported, and left as it is.
   That is done after each of a series of generated commands, so it also tests that a command passes
   on the right values, and that events are listed in order. The history and the error messages have
   examples only.
-- Reading sheets, dates and the command line, which sheets are refused, and today's date in Malaysia.
+- Reading sheets, dates, runs and the command line, which sheets are refused, and today's date in
+  Malaysia.
 - That the book reads back as it was saved, survives a crash or a full disk, and is safe from two
   runs at once. That includes its kept notices, which are never there without their change.
-- That a book from before `changes` opens. An earlier version refuses a book that has kept notices.
+- That a book from before `changes` or runs opens. An earlier version refuses a book that has a run,
+  and one from before `changes` refuses a book that has kept notices.
 - Size: a projection of 9,999 years, with 20,000 events and a century of announcements, and a sheet
-  that renames or moves them all.
+  that renames or moves them all. Also 20,000 runs that last for millennia.
