@@ -1,10 +1,12 @@
 # Notes
 
 ## Open questions about the spec
-- **Should an announcement also keep back the dates of other events with the same name?** The rule
-  that does so is given for removing and moving, so it's applied only there. If talks on 1 and 2
-  Syawal are still two rows, an announcement can release a date for one that the other needs. Each
-  is its own booking, and the other's still holds the date.
+- **Should `seen` or `not-seen` ever count from a projected start?** The ticket's "with the year's
+  projection loaded, there's nearly always one" suggests so, but that would make a final date out of
+  the projection, against rules 1 and 3. If Ramadan is projected for 2027-02-08 but began a day
+  earlier, Syawal `seen` would be final on 9 March, and release the 8th, which is Raya. So a word is
+  refused if only the projection gives the month before a first day. Announce that month first, or
+  type the date.
 
 ## Rules that must always hold
 1. A month's start is final only when I've recorded its announcement. Neither the projection nor
@@ -28,6 +30,8 @@
     is one that I was given.
 11. A date that's "needed in any case" is one of the run's days, and no new announcement releases
     it.
+12. A decision that's accepted as a word leaves my book and my notices just as typing its date would
+    have.
 
 ## Other rules
 - The projection narrows no range. So a range grows by a day for each month from the nearest
@@ -50,6 +54,14 @@
   the dates that leave or join those.
 - A run is among the bookings only while it holds a date that it may not need. "Needed in any case"
   gives the dates that it has however the months turn out, and is left out if there are none.
+- `seen` starts a month 29 days after the month before it, and `not-seen` 30. They count from the
+  "First day" that `months` gives that month, if it's a single date: one that was announced, or the
+  only one that the announcements allow. The month before doesn't become final by that.
+- Otherwise a word gives no date, and is refused, even if its own month is already announced. So is
+  a word that would give a date after 9999-12-31.
+- The book keeps a word's date, and not the word. So withdrawing the month before doesn't move it.
+- An announcement keeps no dates back for other events of the same name, since each row is its own
+  booking.
 - A mistaken announcement is withdrawn, with a reason. That is the only way for a range to widen.
 - Withdrawing the only announcement releases nothing, and the next one prints each range whole.
 - Each event is one booking. A hall and a caterer with different preparation times are two events.
