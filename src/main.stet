@@ -5,6 +5,7 @@ import system
 import time
 import ./book { Announcement, Book, Cause, Withdrawal }
 import ./civil
+import ./decision { Decision }
 import ./events
 import ./label { Label }
 import ./lunar
@@ -22,13 +23,14 @@ data Options {
 
 type Command =
   | project(file: cli.File)  // replace the projected calendar with a CSV file's
-  | events(file: cli.File)  // replace the events with those in a CSV file
-  | announce(month: lunar.Month, first_day: time.Date, Announce)  // record an official decision
+  | events(file: cli.File)   // replace the events with those in a CSV file
+  // record an official decision: a date, seen or not-seen
+  | announce(month: lunar.Month, first_day: Decision, Announce)
   | withdraw(month: lunar.Month, Withdraw)  // take back a mistaken announcement
-  | status  // print every notice, and what is outstanding
-  | changes  // print the latest changed notices again
-  | months  // list the announced and projected months
-  | history  // list all that was recorded
+  | status                                  // print every notice, and what is outstanding
+  | changes                                 // print the latest changed notices again
+  | months                                  // list the announced and projected months
+  | history                                 // list all that was recorded
 
 fn Command.saves(self) -> Bool {
   match self {
@@ -94,10 +96,10 @@ fn run(options: Options) -> Text {
       listed = events.read_sheet(io.read_text(file.path()))
       enter(path, :events, today, (edit book) => book.events = listed)
     }
-    :announce(month, first_day, announce) => {
-      announcement = Announcement { month, first_day, source: announce.source }
-      enter(path, :announcement(month), today, (edit book) => book.announce(announcement, now))
-    }
+    :announce(month, decided, announce) => enter(path, :announcement(month), today, (edit book) => {
+      first_day = decided.first_day(month, book.announced)
+      book.announce(Announcement { month, first_day, source: announce.source }, now)
+    })
     :withdraw(month, withdraw) => {
       withdrawal = Withdrawal { month, reason: withdraw.reason }
       enter(path, :withdrawal(month), today, (edit book) => book.withdraw(withdrawal, now))
@@ -134,6 +136,7 @@ fn main() -> u8 {
   output = run(options) catch e {
     return match e {
       book.Refusal(refusal) => complain(1, "{refusal}")
+      decision.Undated(undated) => complain(1, "{undated}")
       sheet.Mistake(mistake) => complain(1, "the sheet has a mistake: {mistake.reason}")
       book.Damaged(damaged) => complain(2, "the book is damaged: {damaged.reason}")
       io.Error(reason) => complain(2, reason.unquoted())
