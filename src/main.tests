@@ -1310,6 +1310,7 @@ test "the help gives the words, and so does the message for anything else" with 
 
 type Step =
   | announce(AnnouncedMonth, Slip)
+  | announce_word(AnnouncedMonth, is_seen: Bool)
   | withdraw(AnnouncedMonth)
   | project(Slip, left_out: List<AnnouncedMonth>)
   | set_event(ModelEvent, Preparation?)
@@ -1324,6 +1325,10 @@ fn take_step(edit expected: Model, step: Step) -> (Text, Bool) {
       day = model.start_near(month, slip)
       ("announce '{model.month_name(month)}' {model.date(day)}", expected.announce(month, day))
     }
+    :announce_word(month, is_seen) => (
+      "announce '{model.month_name(month)}' {if is_seen { "seen" } else { "not-seen" }}",
+      expected.day_for_word(month, is_seen) is some(day) and expected.announce(month, day),
+    )
     :withdraw(month) =>
       ("withdraw '{model.month_name(month)}' --reason slip", expected.withdraw(month))
     :project(slip, left_out) => {
@@ -1356,7 +1361,8 @@ fn take_step(edit expected: Model, step: Step) -> (Text, Bool) {
 
 fn cause_of(step: Step) -> Text {
   match step {
-    :announce(month, _) => "the announcement of {model.month_name(month)}"
+    :announce(month, _) | :announce_word(month, _) =>
+      "the announcement of {model.month_name(month)}"
     :withdraw(month) => "the withdrawal of {model.month_name(month)}"
     :project(_, _) => "the projection"
     :set_event(_, _) | :look_on(_) => "the events sheet"
@@ -1415,6 +1421,48 @@ test "it agrees as a gap between announcements is filled and opened again" with 
   ])
 }
 
+// Nor do they often give a word for the month after one that's settled.
+test "it agrees as words fill a gap, in any order" with scenarios {
+  set_time_limit(120s)
+  is_seen = each(true, false)
+  expect_as_modeled(100, [
+    :project(0, left_out: []),
+    :announce(2, 0),
+    :announce(5, each(-1, 0, 1)),
+    :announce_word(4, is_seen),
+    :announce_word(3, is_seen),
+    :announce_word(4, is_seen),
+    :announce_word(5, is_seen),
+    :withdraw(2),
+  ])
+}
+
+// Whether the crescent was seen, for each month from Ramadan 1448 on.
+type Sightings = List<Bool> where it.size <= 13
+
+test "words leave the same book as their dates, and print the same" (
+  sightings: Sightings,
+  has_source: Bool,
+) with scenarios {
+  set_time_limit(120s)
+  with_tool(() => {
+    list_ramadan_events()
+    _ = output_of("project projection.csv")
+    _ = output_of("announce Syaaban-1448 2027-01-09")
+    write_file("dates.json", read_file("crescent.json") else panic("it was saved"))
+    var start = time.Date.of(2027, 1, 9) else panic("that's a date")
+    for index, is_seen in sightings {
+      (word, days) = if is_seen { ("seen", 29) } else { ("not-seen", 30) }
+      start = start.plus_days(days) else panic("that's a date")
+      month = "{1448 + (8 + index) / 12}-{(8 + index) % 12 + 1}"
+      options = if has_source { "--source radio" } else { "" }
+      expect output_of("announce {month} {word} {options}")
+        == output_of("announce {month} {start} {options} --book dates.json")
+      expect read_file("crescent.json") == read_file("dates.json")
+    }
+  })
+}
+
 // A step changes one event at a time, so it never moves or renames one.
 test "it agrees as one sheet replaces another" (
   today: Today,
@@ -1458,6 +1506,7 @@ table Writer  | arguments: Str {
   short_month | "announce Ramadan-1448 2027-02-07"
   long_month  | "announce Ramadan-1448 2027-02-08"
   later_month | "announce Syawal-1448 2027-03-10"
+  not_seen    | "announce Ramadan-1448 not-seen"
 }
 
 const readers: List<Text> = ["history", "status", "months", "changes"]
@@ -1468,6 +1517,18 @@ test "two commands at once act as if one ran after the other" (first: Writer, se
   with_tool(() => {
     _ = output_of("announce Syaaban-1448 2027-01-09")
     check_concurrent(first.arguments, second.arguments, reads: readers)
+  })
+}
+
+test "a word counts from the book as it is when its turn comes" with scenarios {
+  with_tool(() => {
+    _ = output_of("announce Syaaban-1448 2027-01-09")
+    _ = output_of("announce Ramadan-1448 2027-02-08")
+    check_concurrent(
+      "announce Syawal-1448 seen",
+      "withdraw Ramadan-1448 --reason mistyped",
+      reads: readers,
+    )
   })
 }
 

@@ -206,6 +206,12 @@ pub fn Model.announce(edit self, month: Int, day: Int) -> Bool {
   true
 }
 
+// Returns the date that a word stands for, if the month before starts on one day in every future.
+pub fn Model.day_for_word(self, month: Int, is_seen: Bool) -> Int? {
+  [start] = @starts(month - 1) else return none
+  start + if is_seen { 29 } else { 30 }
+}
+
 // Returns false if it's refused.
 pub fn Model.withdraw(edit self, month: Int) -> Bool {
   if @announced.swap_remove(month) is none { return false }

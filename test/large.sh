@@ -32,6 +32,7 @@ history = [
     for index in range(1200)
 ]
 json.dump({"history": history, "events": [], "projection": []}, open("crescent.json", "w"))
+open("next_start", "w").write(first_day(1200))
 open("last_start", "w").write(first_day(9999 * 12 - 1))
 PYTHON
 
@@ -49,6 +50,15 @@ crescent months
 [ "$(wc -l < out)" -eq 119989 ]
 crescent history
 [ "$(wc -l < out)" -eq 1203 ]
+
+# A word for the month after the last announcement narrows every later event, as its date does.
+cp crescent.json by_date.json
+cp crescent.json by_word.json
+crescent --book by_date.json announce 101-01 "$(cat next_start)"
+mv out expected
+crescent --book by_word.json announce 101-01 not-seen
+[ "$(grep -c '^  Release' out)" = 18800 ]
+cmp out expected
 
 # Every event is renamed, and then 20,000 with one name are moved by a day. The first 1,200 release
 # their final dates, and 28 more their earliest. After that, the month before's talk needs that date.
