@@ -3,6 +3,7 @@ import json { Json }
 import time
 import ./calendar { Calendar, Start }
 import ./civil
+import ./decision { Decision }
 import ./events { Event, Events }
 import ./label { Label, Lines }
 import ./lunar
@@ -102,6 +103,45 @@ pub fn Book.announce(edit self, announcement: Announcement, entered_on: time.Dat
 
   @announced.record(announcement.start()) catch conflict { fail Refusal.impossible_start(conflict) }
   @history.push(Entry { entered_on, action: :announced(announcement) })
+}
+
+// Only the date is kept, so nothing that happens to the month before can move it.
+pub fn Book.announce_decision(
+  edit self,
+  month: lunar.Month,
+  decided: Decision,
+  source: Label?,
+  entered_on: time.Date,
+) {
+  claim if fails { identical(self, old self) }
+  claim if succeeds { Decision.first_day returned _ }
+
+  @announce(
+    Announcement { month, first_day: decided.first_day(month, @announced), source },
+    entered_on,
+  )
+}
+
+// A decision that gives a date is taken or refused just as an announcement of that date would be,
+// and leaves the same book. So a word and its date can't be told apart afterward.
+pub fn decision_is_as_its_date(
+  book: Book,
+  month: lunar.Month,
+  decided: Decision,
+  source: Label?,
+  entered_on: time.Date,
+) -> ProofOnly<Bool> {
+  claim if succeeds { result }
+
+  announcement = Announcement { month, first_day: decided.first_day(month, book.announced), source }
+  var by_decision = copy book, is_decision_taken = true
+  by_decision.announce_decision(month, decided, source, entered_on) catch _ {
+    is_decision_taken = false
+  }
+
+  var by_date = copy book, is_date_taken = true
+  by_date.announce(announcement, entered_on) catch _ { is_date_taken = false }
+  proof_only(is_decision_taken == is_date_taken and identical(by_decision, by_date))
 }
 
 // Takes back an announcement that was entered wrongly. It stays in the history.

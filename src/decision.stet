@@ -47,9 +47,22 @@ pub Undated is Shown {
   }
 }
 
+const last_day = 2_932_896  // 9999-12-31
+
 // This date becomes final, so it's counted from the announcements alone, and never from the
 // projection, which may be a day out.
 pub fn Decision.first_day(self, month: lunar.Month, announced: Calendar) -> time.Date {
+  claim match self {
+    :date(date) => succeeds and result == date
+    :sighting(sighting) => if announced.start_range(month.number - 1) is some(before)
+        and before.earliest == before.latest {
+      day = before.earliest + if sighting is :seen { 29 } else { 30 }
+      if day <= last_day { succeeds and result.day_number() == day } else { fails }
+    } else {
+      fails
+    }
+  }
+
   match self {
     :date(date) => date
     :sighting(sighting) => {
@@ -64,4 +77,20 @@ pub fn Decision.first_day(self, month: lunar.Month, announced: Calendar) -> time
       time.Date.from_day_number(day)
     }
   }
+}
+
+// If the committee's word was entered truly, the month really does start on the date that it gives,
+// whatever was decided about the months that aren't recorded.
+pub fn word_gives_true_start(
+  sighting: Sighting,
+  month: lunar.Month,
+  announced: Calendar,
+  truth: [Int],
+) -> Int {
+  proved require announced.could_become(truth) and month.number < truth.size
+  proved require (sighting is :seen) == (truth[month.number] - truth[month.number - 1] == 29)
+  claim if succeeds { result == truth[month.number] }
+
+  proof calendar.truth_is_allowed(announced, truth, month.number - 1)
+  Decision.sighting(sighting).first_day(month, announced).day_number()
 }

@@ -3,7 +3,7 @@ import cli
 import io
 import system
 import time
-import ./book { Announcement, Book, Cause, Withdrawal }
+import ./book { Book, Cause, Withdrawal }
 import ./civil
 import ./decision { Decision }
 import ./events
@@ -97,8 +97,7 @@ fn run(options: Options) -> Text {
       enter(path, :events, today, (edit book) => book.events = listed)
     }
     :announce(month, decided, announce) => enter(path, :announcement(month), today, (edit book) => {
-      first_day = decided.first_day(month, book.announced)
-      book.announce(Announcement { month, first_day, source: announce.source }, now)
+      book.announce_decision(month, decided, announce.source, now)
     })
     :withdraw(month, withdraw) => {
       withdrawal = Withdrawal { month, reason: withdraw.reason }
