@@ -12,7 +12,7 @@ Build it with `stet build`, which writes tmp/main. The dates in example/ are not
     crescent project example/projection.csv
     crescent events example/events.csv
     crescent announce Syaaban-1448 2027-01-09
-    crescent announce Ramadan-1448 2027-02-08 --source "Keeper of the Rulers' Seal" --today 2027-02-06
+    crescent announce Ramadan-1448 not-seen --source "Keeper of the Rulers' Seal" --today 2027-02-06
 
 The last of those prints this, among other things:
 
@@ -40,12 +40,18 @@ The last of those prints this, among other things:
 |-|-|
 | `project FILE` | Replaces the projected calendar, which is shown as a guide and narrows no range. |
 | `events FILE` | Replaces the events. |
-| `announce MONTH FIRST-DAY [--source TEXT]` | Records a decision. FIRST-DAY is the date of the month's first **daytime**, and not of the observation. |
+| `announce MONTH FIRST-DAY [--source TEXT]` | Records a decision. FIRST-DAY is `seen`, `not-seen`, or the date of the month's first **daytime**, and not of the observation. |
 | `withdraw MONTH --reason TEXT` | Takes back an announcement that was entered wrongly. |
 | `status` | Prints every event's notice, the next observation, due preparations and open bookings. |
 | `changes` | Prints the latest changed notices again, and says which command they came from. |
 | `months` | Lists each month's start or range, beside its projected start. |
 | `history` | Lists every announcement and withdrawal. |
+
+MONTH is the month whose crescent was looked for. With `seen` it starts 29 days after the month
+before it, and with `not-seen` 30 days after. The words may be in either case, and are recorded as
+the date that they give. They need `months` to show a single date under "First day" for the month
+before. **A projected date won't do,** since it may be a day out. If you're refused, announce the
+month before, or type the date, as you have to for a book's first announcement.
 
 Everything is kept in crescent.json, or in the file that `--book` names. `--today DATE` reports as
 of another day. The exit code is 1 for a refused entry or sheet, 2 for a wrong command line or a
@@ -98,6 +104,16 @@ Announcements and the history:
 - The book that a command saves still has all of the history that it read, and a file that can't be
   decoded is never taken for a new book. `status`, `changes`, `months` and `history` change no file.
   Reading and writing the file, and turning the book into JSON and back, are only tested.
+
+Seen and not seen:
+
+- A word gives a date just when the announcements leave the month before one start, and the date is
+  no later than 9999-12-31. It's 29 days after that start for `seen`, and 30 for `not-seen`.
+- If the word and the earlier announcements are true, so is that date, however any months that
+  weren't recorded turned out.
+- A word that gives a date is accepted just when that date would be, and leaves the same book. A
+  word that's refused changes nothing. That the command then prints and keeps the same notices is
+  only tested.
 
 Ranges:
 
@@ -162,8 +178,8 @@ book that breaks it is reported, and left as it is.
   That is done after each of a series of generated commands, so it also tests that a command passes
   on the right values, and that events are listed in order. The history and the error messages have
   examples only.
-- Reading sheets, dates, runs and the command line, which sheets are refused, and today's date in
-  Malaysia.
+- Reading sheets, dates, runs, the two words and the command line, which sheets are refused, and
+  today's date in Malaysia.
 - That the book reads back as it was saved, survives a crash or a full disk, and is safe from two
   runs at once. That includes its kept notices, which are never there without their change.
 - That a book from before `changes` or runs opens. An earlier version refuses a book that has a run,
