@@ -91,26 +91,30 @@ Zulhijah. Muharram, Ramadhan and Zulhijjah are accepted too.
 
 These are about the dates that the program works out. **The proofs don't cover a whole command.**
 Reading the input, handing it to the proved code, saving the result and printing it are only tested,
-and so is the order of each list. The proofs cover the calls that return, and don't rule out a panic.
+and so is the order of each list. Nor do the proofs rule out a crash.
+
+**They take each announcement to have been entered correctly.** A wrong date or word is accepted if
+it still gives every month 29 or 30 days, and the dates that follow from it are then wrong too.
 
 Announcements and the history:
 
 - A month's start is final just when the history has an announcement of it that hasn't been
   withdrawn. An event is final just when the starts that decide it are.
-- An announcement is accepted just when months of 29 or 30 days can join it to every other one that
-  stands. A refusal changes nothing, and nor does a repeat.
+- An announcement is accepted just when it and the others that stand let every month have 29 or 30
+  days. A refusal changes nothing, and nor does a repeat.
 - Any other announcement or withdrawal adds one entry, with the month, dates, source or reason that
   it was given. It leaves the earlier entries, the other months, the events and the projection alone.
-- The book that a command saves still has all of the history that it read, and a file that can't be
-  decoded is never taken for a new book. `status`, `changes`, `months` and `history` change no file.
-  Reading and writing the file, and turning the book into JSON and back, are only tested.
+- The book that a command saves still has all of the history that it read. That the command reads
+  the whole file correctly, and never saves a new book over a damaged one, is only tested.
+- `status`, `changes`, `months` and `history` change no file.
 
 Seen and not seen:
 
-- A word gives a date just when the announcements leave the month before one start, and the date is
-  no later than 9999-12-31. It's 29 days after that start for `seen`, and 30 for `not-seen`.
-- If the word and the earlier announcements are true, so is that date, however any months that
-  weren't recorded turned out.
+- A word gives a date just when the announcements allow only one start for the month before, and the
+  date is no later than 9999-12-31. It's 29 days after that start for `seen`, and 30 for `not-seen`.
+- That date is the true one if the word was right, and so were the announcements that stood when it
+  was entered. **If you later correct the month before, check this month too,** since its date
+  won't move.
 - A word that gives a date is accepted just when that date would be, and leaves the same book. A
   word that's refused changes nothing. That the command then prints and keeps the same notices is
   only tested.
@@ -136,18 +140,18 @@ Runs:
 Notices:
 
 - Every event has a notice, with its own preparation days, counted back from its earliest date.
-- A notice that isn't final has the date that the projection gives, if that lists the months which
-  decide it, and has the event's day. A run needs that for both ends. A projection alters nothing
-  else, and neither it nor an announcement alters a final notice. Whether a projected date is called
-  ruled out is only tested.
+- A notice that isn't final has the event's projected date, if the projection gives one. A run needs
+  one for each end. Whether that date is called ruled out is only tested.
+- A projection alters nothing else in an event's notice. Neither a projection nor an announcement
+  alters a final one.
 - The changed notices are for exactly the events whose notices differ, and the months whose starts
   have become certain or final, or have stopped being so.
 - "Release" names exactly the dates that leave an event's range, and "Also hold" exactly those that
-  join it. That's for an event that's listed both before and after a change, and neither is given if
-  no announcement stands before it, or none after it.
-- A removed event releases exactly the dates that it had, less those of the new sheet's events with
-  the same name, and of those that it adds with the same lunar date and time. It releases none if
-  its latest date has passed.
+  join it, for an event that's listed both before and after the change. Neither is given when you
+  withdraw the only announcement, or enter the first one.
+- A removed event releases exactly the dates that it had, less the dates of any event of the same
+  name in the new sheet. It releases none if its latest date has passed, or if that sheet adds an
+  event with the same lunar date and time.
 - So if an event's date or time is changed, no day on which it's held is among those released for
   the old row, however the months turn out. The same goes if just its name is changed, and the new
   row wasn't already listed.
@@ -159,12 +163,13 @@ What's outstanding:
 
 - The open bookings are exactly the events with two or more dates, of which the latest hasn't passed,
   less the runs whose first and last dates are both certain.
-- The due preparations are exactly those that should have begun, for events whose latest first date
-  hasn't passed.
-- The next observation is the 29th of the month before the first unannounced month whose evening
-  may still be to come.
-- The missing decisions are exactly the months between that one and the nearest announced month
-  before it. Each is unannounced, and its evening has passed.
+- The due preparations are exactly those that should have begun, for events that may still begin
+  today or later. An event with 0 preparation days has none.
+- The next observation is for the first unannounced month whose crescent may be looked for today or
+  later. Its date is the 29th of the month before.
+- The months named as having no decision are exactly those between that month and the nearest
+  announced one before it. Each is unannounced, and its evening has passed. So a month that you
+  skipped can go unnamed once a later one is announced.
 
 ## What's checked at run time
 
