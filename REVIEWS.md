@@ -47,3 +47,52 @@ first. Unless it says otherwise, Syaaban 1448 is announced for 2027-01-09, and "
 
 The open question in NOTES.md was tried too: a word is refused if only the projection gives the
 month before a first day. That's the safe answer, and the message says what to do.
+
+## 2027-01-09, at 7f9184f
+
+**No bug found.** This looked where the review above didn't, all through the built program:
+
+- 60 secretaries, each going through four years of a made-up true calendar as today moved on, with
+  skipped months, corrected words and edited sheets (17,000 commands). Every event fell within its
+  notice, "Release" and "Also hold" led to the new dates, and no preparation was missed. The order
+  of events was checked in each list, against NOTES.md and against the final dates.
+- Books written by four earlier versions, the first included. Each opened and took a word as a new
+  book does.
+- 2,500 books with one byte overwritten, and books with missing, repeated or unknown fields. There
+  was no panic, and none that was refused was saved over. Damage that leaves a valid book is unseen.
+- A book replaced or deleted during a save, a writer paused while another waited, a limit on file
+  size, links that dangle or loop, a pipe as a book or a sheet, and other time zones.
+- A sheet cut at every byte, about 80 sheets with odd numbers, names, dates or stray quotes, and
+  about 20 odd command lines.
+
+### For the owner to decide
+
+These are besides the six above, which are still open. The worst is first. Unless it says otherwise,
+Syaaban 1448 is announced for 2027-01-09.
+
+1. **Two ditto marks can hide an event.** In a sheet typed by hand, give Lunch (5 Syawal) and then
+   Talk (9 Syawal) a lone `"` in a last column headed `venue`. By CSV's rules that's one cell of two
+   lines, so Talk's row is ignored with it, and the exit code is 0. If Talk is new, it never gets a
+   notice. If it was listed, it's "Removed", and 16 to 18 March are released. A spreadsheet would
+   have quoted the marks safely. Should a cell that holds what looks like a whole row be refused?
+2. **A projection that's loaded late doesn't point out a mistyped start.** In a new book, announce
+   Ramadan as 2027-02-07, and then project Ramadan for 2027-02-08 and Syawal for 2027-03-09. No notice
+   says that they disagree, and only `months` shows it. In the other order she gets "The projection
+   had Mon 2027-02-08." This follows README.md, but NOTES.md says of a projection that disagrees that
+   "notices then say so". Should `project` name such months, or should that line say less?
+3. **A sheet that's cut short can be taken as whole.** Cut between rows, it releases the dates of
+   the missing events, and with only its headings it releases them all. Loading the whole sheet then
+   gives their notices with no "Also hold". Cut within a last cell of `30`, it gives 3 preparation
+   days. Should a sheet that removes most of the events need confirming?
+4. **In the wrong folder, a word's refusal hides that there's no book.** `announce Ramadan-1448 seen`
+   says that the announcements don't settle Syaaban, and to give a date. Doing so starts a second
+   book, with no bookings, and her own book misses the decision. The only sign is "Started a new
+   book." Should the refusal say that no book was found?
+5. **A canceled event can stay booked.** Neither of these ever gives a "Release" line, as NOTES.md
+   says. Should the notice tell her to check the booking?
+   - One sheet drops "Lecture" and adds an unrelated "Zakat counter" with the same date and time.
+   - A sheet drops an event while the only announcement is withdrawn to be corrected.
+6. **A notice that reads the same can replace the kept ones.** With an event on 30 Syaaban, enter
+   Ramadan `seen`, and then change only that event's preparation days. `status` is the same byte for
+   byte, but its "not held" notice counts as changed, so `changes` loses the announcement's "Release"
+   lines. The tests' model expects this. Should only a notice whose text differs count?
