@@ -1308,6 +1308,86 @@ test "the help gives the words, and so does the message for anything else" with 
   })
 }
 
+fn start_book_with_raya() {
+  _ = output_of("announce Syaaban-1448 2027-01-09")
+  write_events(["Raya,1 Syawal 1448,daytime,0"])
+  _ = output_of("events events.csv")
+}
+
+test "a sheet is refused if ditto marks join two of its rows" with scenarios {
+  (command, text) = each(
+    (
+      "events",
+      """
+        name,venue,date,time,preparation_days
+        Raya,Hall,1 Syawal 1448,daytime,0
+        Lunch,",5 Syawal 1448,daytime,0
+        Talk,",9 Syawal 1448,daytime,0
+        """,
+    ),
+    (
+      "project",
+      """
+        month;first_day;source
+        Syaaban 1448;2027-01-09;Almanac
+        Ramadan 1448;2027-02-08;"
+        Syawal 1448;2027-03-09;"
+        """,
+    ),
+    // These marks make three cells, and none of them has the separators for a whole row.
+    (
+      "events",
+      """
+        name,date,time,preparation_days,venue,contact,phone
+        Raya,1 Syawal 1448,daytime,0,Hall,Aminah,012
+        Lunch,5 Syawal 1448,daytime,0,",","
+        Talk,9 Syawal 1448,daytime,0,",","
+        """,
+    ),
+  )
+
+  with_tool(() => {
+    start_book_with_raya()
+    write_file("typed.csv", text)
+    expect_refusal(
+      "{command} typed.csv",
+      "the sheet has a mistake: two rows seem to be joined into one, "
+        + "so look for a stray quote mark in the row that begins on line 3",
+    )
+  })
+}
+
+test "a cell may have several lines, or many separators" with scenarios {
+  with_tool(() => {
+    start_book_with_raya()
+    write_file(
+      "events.csv",
+      """
+        name,date,time,preparation_days,venue
+        Raya,1 Syawal 1448,daytime,0,"Main hall, 1 Jalan Masjid,
+        40000 Shah Alam, Selangor"
+        Lunch,5 Syawal 1448,daytime,0,"Annex, 2nd floor, 1 Jalan Masjid, 40000 Shah Alam, Selangor"
+        """,
+    )
+    expect output_of("events events.csv --today 2027-01-31") == """
+      Changed notices:
+      - Lunch (5 Syawal 1448)
+        Not final: Fri 2027-03-12 to Sun 2027-03-14.
+
+      Next observation: the evening of Sat 2027-02-06, for Ramadan 1448.
+
+      Preparations due: none.
+
+      Bookings that must hold two or more dates:
+      - Raya (1 Syawal 1448)
+        Hold 3 days: Mon 2027-03-08 to Wed 2027-03-10.
+      - Lunch (5 Syawal 1448)
+        Hold 3 days: Fri 2027-03-12 to Sun 2027-03-14.
+
+      """
+  })
+}
+
 type Step =
   | announce(AnnouncedMonth, Slip)
   | announce_word(AnnouncedMonth, is_seen: Bool)
