@@ -72,3 +72,99 @@ test "a mistake is reported on its own line of the file" {
     reason: "seats: must be a whole number, on line 6",
   }
 }
+
+// What's typed by hand in a column that's ignored. A comma stands for the sheet's separator.
+table Typed | text: Str {
+  word      | "Hall"
+  empty     | ""
+  quoted    | "\"Tan, B\""
+  two_lines | "\"Hall\nAnnex\""
+}
+
+table LineEnd | text: Str {
+  lf          | "\n"
+  crlf        | "\r\n"
+  blank_line  | "\n\n"
+}
+
+type Few = Int where 1 <= it <= 3
+type Spot = Int where 0 <= it <= 8
+
+// This tries ditto marks in every choice of the other columns' cells, headings included. A row may
+// also have a quote that's never closed, and a mark for inches.
+test "a sheet that's accepted has every row that was typed, wherever it has stray quote marks" (
+  spreadsheet: Spreadsheet,
+  line_end: LineEnd,
+  places: [Place; 3],
+  guest_count: Few,
+  typed: [Typed; 12],
+  unclosed: Spot?,
+  inches: Spot?,
+  has_space: Bool,
+) {
+  set_time_limit(120s)
+  guests = List.filled_by(guest_count, index => Guest { name: "Guest {index}", seats: index })
+  var plain: List<List<Text>> = [["name", "seats"]]
+  for guest in guests { plain.push([guest.name, "{guest.seats}"]) }
+
+  for dittos in 0..(1 << (3 * plain.size)) {
+    var others: List<Text> = typed[..].map(cell => "{cell.text}")
+    if unclosed is some(spot) { others[3 + spot] = "\"Hall" }
+    if inches is some(spot) { others[3 + spot] = "6\"" }
+    for at, edit cell in others {
+      if ((dittos >> at) & 1) == 1 {
+        cell = if has_space { "\" " } else { "\"" }
+      }
+    }
+
+    var text = ""
+    for index, cells in plain {
+      var row = copy cells
+      for column, place in places {
+        row.insert(place % (row.size + 1), others[3 * index + column])
+      }
+
+      text.add(row.join(",").replace(",", "{Char(spreadsheet.separator)}") + line_end.text)
+    }
+
+    read = rows<Guest>(text, guest_headings) catch _ {
+      expect dittos != 0 or unclosed is not none or inches is not none
+      continue
+    }
+
+    expect (text, read) == (text, guests)
+  }
+}
+
+test "a cell of several lines is refused just when it has the separators for a whole row" (
+  spreadsheet: Spreadsheet,
+  line_end: LineEnd,
+  other_columns: Few,
+  before: Place,
+  after: Place,
+  in_row: Place,
+  in_column: Place,
+) {
+  // Other separators don't count, and nor do those in other cells.
+  separator = "{Char(spreadsheet.separator)}"
+  others = ",;\t|".replace(separator, "").repeat(9)
+  var grid: List<List<Text>> = [["name", "seats"], ["Aminah", "2"], ["", ""], ["Tan", "5"]]
+  for edit row in grid { row.grow_by(other_columns, "a{separator.repeat(9)}b") }
+  at = in_row % grid.size
+  grid[at][2 + in_column % other_columns] =
+    "a{others}{separator.repeat(before)}{line_end.text}{separator.repeat(after)}b"
+
+  var text = ""
+  for row in grid { csv.add_exact_row(edit text, row, spreadsheet.separator) }
+  if before + after >= grid[0].size - 1 {
+    expect rows<Guest>(text, guest_headings) fails Mistake { reason: joined_on(at + 1) }
+  } else {
+    expect rows<Guest>(text, guest_headings)
+      == [Guest { name: "Aminah", seats: 2 }, Guest { name: "Tan", seats: 5 }]
+  }
+}
+
+fn joined_on(line: Int) -> Text {
+  "two rows seem to be joined into one, "
+    + "so look for a stray quote mark in the row that begins on line {line}"
+}
