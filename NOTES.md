@@ -7,6 +7,12 @@
   earlier, Syawal `seen` would be final on 9 March, and release the 8th, which is Raya. So a word is
   refused if only the projection gives the month before a first day. Announce that month first, or
   type the date.
+- **Is it right to refuse a little more than a cell that holds a whole row?** That limit alone
+  doesn't keep rule 13. Two rows that each end in `",","` (three ditto marks) become one, and no cell
+  of it has enough separators. So such a row is refused too, as "Other rules" says. What still can't
+  be told from a spreadsheet's own quoting is marks that enclose text just as it would: `"Hall,6"`
+  within one line of rows that two more such marks join, or a pair that joins the headings to the
+  only row.
 
 ## Rules that must always hold
 1. A month's start is final only when I've recorded its announcement. Neither the projection nor
@@ -32,6 +38,7 @@
     it.
 12. A decision that's accepted as a word leaves my book and my notices just as typing its date would
     have.
+13. Stray quote marks never join two whole rows of an accepted sheet into one.
 
 ## Other rules
 - The projection narrows no range. So a range grows by a day for each month from the nearest
@@ -92,6 +99,12 @@
   semicolons, tabs or bars. Other columns and empty rows are ignored, and so is a row that's empty
   but for other columns. A needed heading that's given twice is refused, and so is a row that isn't
   empty and has more or fewer cells than the headings.
+- A sheet is refused, naming the line where the row begins, if any cell has a line break (LF or CR)
+  and the separators for a whole row. That includes the headings and rows that would be ignored.
+- It's refused in the same way if a row has a lone quote mark, and a line break with the separators
+  for a whole row on each side, counting those in all of its cells. A mark is lone if the cell that
+  it quotes, spaces aside, begins with a separator or a line break, or ends with a separator. For the
+  headings, a whole row is just the needed columns.
 - A book that can't be read is reported, and never saved over.
 - Repeating a recorded announcement succeeds and changes nothing, not even its source.
 - Announcements may skip months and come in any order. If those on both sides leave a month just one

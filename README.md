@@ -70,6 +70,11 @@ Both sheets are CSV in UTF-8. A projection has the columns `month` and `first_da
   so it's on the civil day before that day's daytime.
 - `preparation_days`, which may be 0
 
+A cell in another column may have several lines. But a sheet is refused if such a cell also has the
+separators for a whole row, which is one fewer than the sheet's columns. That's what two stray quote
+marks make of two rows, so look for a ditto mark (") in the row that the message names. Ditto marks
+in several columns spread the separators over several cells, and are refused too (NOTES.md).
+
 A run is written as `last Ramadan 1448 to 3 Syawal 1448`, or within one month as
 `1 to last Ramadan 1448`. It's one event, held on every lunar day from its first to its last. It has
 to end after it begins, and can't begin on a 30th. An end on the 30th means `last`. You hold every
@@ -184,7 +189,8 @@ book that breaks it is reported, and left as it is.
   on the right values, and that events are listed in order. The history and the error messages have
   examples only.
 - Reading sheets, dates, runs, the two words and the command line, which sheets are refused, and
-  today's date in Malaysia.
+  today's date in Malaysia. That includes that stray quote marks join no rows, for which ditto marks
+  are tried in every choice of a small sheet's cells.
 - That the book reads back as it was saved, survives a crash or a full disk, and is safe from two
   runs at once. That includes its kept notices, which are never there without their change.
 - That a book from before `changes` or runs opens. An earlier version refuses a book that has a run,

@@ -1,4 +1,6 @@
-data Guest { name: Text, seats: Int }
+import ./label { Label }
+
+data Guest { name: Label, seats: Int }
 Guest is csv.Csv
 
 const guest_headings: [Str; 2] = ["name", "seats"]
@@ -167,4 +169,28 @@ test "a cell of several lines is refused just when it has the separators for a w
 fn joined_on(line: Int) -> Text {
   "two rows seem to be joined into one, "
     + "so look for a stray quote mark in the row that begins on line {line}"
+}
+
+test "a joined row is named, even if it's empty, too long or takes the headings with it" {
+  (text, line) = each(
+    ("\"\t\n\"\nname\tseats\n", 1),
+    ("name\tseats\n\"\t\n\"\t\n", 2),
+    ("name,\",seats\nAminah,\",2\n", 1),
+    ("name,seats,venue,\"\nAminah,2,\",012\n", 1),
+    ("name,seats,venue\nAminah,\",Hall\nTan,5,\"\n", 2),
+    ("name,seats,venue\n\nAminah,2,\"\rTan,5,\"\n", 3),
+  )
+
+  expect rows<Guest>(text, guest_headings) fails Mistake { reason: joined_on(line) }
+}
+
+test "a cell that only looks like ditto marks is read, unless its row could be two" {
+  others = each(
+    "\",,,,\",\"Hall\nAnnex\"",
+    "\"Hall\nAnnex\",\",,,,\"",
+    "\"Hall, 1\nJalan, Shah Alam\n\",\"Aminah, Tan, Lee\"",
+  )
+
+  expect rows<Guest>("name,seats,venue,contact\nAminah,2,{others}\n", guest_headings)
+    == [Guest { name: "Aminah", seats: 2 }]
 }
