@@ -1388,6 +1388,37 @@ test "a cell may have several lines, or many separators" with scenarios {
   })
 }
 
+test "a withdrawal says to check the next month, if that's announced" with scenarios {
+  changed = """
+    Changed notices:
+    - Start of Ramadan 1448
+      Not final: no longer certain.
+      Check Syawal 1448 too: it's still announced for Tue 2027-03-09, which may have been counted from this month.
+
+    """
+
+  outstanding = """
+    Next observation: the evening of Tue 2027-04-06, for Zulkaedah 1448.
+
+    Preparations due: none.
+
+    Bookings that must hold two or more dates: none.
+
+    """
+
+  with_tool(() => {
+    start_book_with_raya()
+    _ = output_of("announce Ramadan-1448 seen")
+    _ = output_of("announce Syawal-1448 {each("not-seen", "2027-03-09")}")
+    expect output_of("withdraw Ramadan-1448 --reason 'It was not seen' --today 2027-03-08")
+      == "{changed}\n{outstanding}"
+    expect output_of("changes") == "From the withdrawal of Ramadan 1448.\n\n{changed}"
+    expect output_of("withdraw Syaaban-1448 --reason 'To be checked' --today 2027-03-08")
+      == "Changed notices:\n- Start of Syaaban 1448\n  Not final: no longer certain.\n\n{outstanding}"
+    expect output_of("status").contains("- Raya (1 Syawal 1448)\n  Final: Tue 2027-03-09.\n")
+  })
+}
+
 type Step =
   | announce(AnnouncedMonth, Slip)
   | announce_word(AnnouncedMonth, is_seen: Bool)
