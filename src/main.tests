@@ -1548,6 +1548,21 @@ test "it agrees as words fill a gap, in any order" with scenarios {
   ])
 }
 
+// Nor do they often withdraw a month from among its neighbors. If all the months are short, one
+// that's withdrawn may stay certain. Month 5 is in the next year.
+test "it agrees as any month is withdrawn, whichever others are announced" with scenarios {
+  set_time_limit(120s)
+  is_seen = each(true, false)
+  expect_as_modeled(100, [
+    :announce(2, 0),
+    :announce_word(3, is_seen: true),
+    :announce_word(4, is_seen),
+    :announce_word(5, is_seen: true),
+    :withdraw(each(2, 3, 4, 5)),
+    :withdraw(each(2, 3, 4, 5)),
+  ])
+}
+
 // Whether the crescent was seen, for each month from Ramadan 1448 on.
 type Sightings = List<Bool> where it.size <= 13
 

@@ -423,6 +423,12 @@ pub fn Model.changes_since(self, before: Model) -> Text {
       text.add("\n  The projection had {day_text(had)}.")
     }
 
+    is_withdrawn = before.announced.has(month) and not @announced.has(month)
+    if is_withdrawn and @announced.get(month + 1) is some(day) {
+      text.add("\n  Check {month_names[month + 1]} too: it's still announced for {day_text(day)}, ")
+      text.add("which may have been counted from this month.")
+    }
+
     changed.push(text)
   }
 
