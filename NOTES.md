@@ -67,6 +67,8 @@
 - Otherwise a word gives no date, and is refused, even if its own month is already announced. So is
   a word that would give a date after 9999-12-31.
 - The book keeps a word's date, and not the word. So withdrawing the month before doesn't move it.
+- A withdrawn month's notice ends with a "Check" line just when the next month is announced, by word
+  or by date, even if the withdrawn month's start stays certain. No other month is named.
 - An announcement keeps no dates back for other events of the same name, since each row is its own
   booking.
 - A mistaken announcement is withdrawn, with a reason. That is the only way for a range to widen.

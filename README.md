@@ -53,6 +53,9 @@ the date that they give. They need `months` to show a single date under "First d
 before. **A projected date won't do,** since it may be a day out. If you're refused, announce the
 month before, or type the date, as you have to for a book's first announcement.
 
+If you withdraw a month and the one just after it is announced, the notice tells you to check that
+one too. It may have been counted from the mistake, and its date doesn't move.
+
 Everything is kept in crescent.json, or in the file that `--book` names. `--today DATE` reports as
 of another day. The exit code is 1 for a refused entry or sheet, 2 for a wrong command line or a
 file that can't be read or saved, and 3 if the output was lost. A closed pipe ends it with no
@@ -119,7 +122,7 @@ Seen and not seen:
   date is no later than 9999-12-31. It's 29 days after that start for `seen`, and 30 for `not-seen`.
 - That date is the true one if the word was right, and so were the announcements that stood when it
   was entered. **If you later correct the month before, check this month too,** since its date
-  won't move.
+  won't move. That a withdrawal reminds you to is only tested.
 - A word that gives a date is accepted just when that date would be, and leaves the same book. A
   word that's refused changes nothing. That the command then prints and keeps the same notices is
   only tested.

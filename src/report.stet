@@ -15,7 +15,7 @@ pub fn all_notices(book: Book) -> Text {
 }
 
 pub fn changed_notices(before: Book, after: Book, today: civil.Day) -> List<Lines> {
-  months = notices.changed_months(before, after).map(month => month_notice(after, month))
+  months = notices.changed_months(before, after).map(month => month_notice(before, after, month))
   released = removals.released_dates(before, after.events, today)
   events = notices.changed_events(before, after).map(event => {
     match notices.of_event(after, event) {
@@ -85,8 +85,8 @@ fn section(title: Str, items: [Text]) -> Text {
   "{title}:\n" + items.map(item => "- {item}\n").join("")
 }
 
-fn month_notice(book: Book, month: MonthNumber) -> Lines {
-  certainty = book.announced.certainty(month)
+fn month_notice(before: Book, after: Book, month: MonthNumber) -> Lines {
+  certainty = after.announced.certainty(month)
   var text = "Start of {lunar.month_name(month)}\n  " + match certainty {
     :recorded(day) => "Final: {day_text(day)}, beginning at sunset on {day_text(day - 1)}."
     :implied(day) => "Not final: not announced, but no date other than {day_text(day)} is possible."
@@ -95,9 +95,19 @@ fn month_notice(book: Book, month: MonthNumber) -> Lines {
 
   // This also helps to catch a slip, such as the observation's date in place of the first day's.
   if certainty is :recorded(day)
-      and book.projection.start_of(month) is some(projected)
+      and after.projection.start_of(month) is some(projected)
       and projected != day {
     text.add("\n  The projection had {day_text(projected)}.")
+  }
+
+  // The book doesn't say which dates came from a word, so any next month may have.
+  if before.announced.certainty(month) is :recorded(_)
+      and certainty is not :recorded(_)
+      and after.announced.recorded_start(month + 1) is some(next) {
+    text.add(
+      "\n  Check {lunar.month_name(month + 1)} too: it's still announced for {day_text(next)}, "
+        + "which may have been counted from this month."
+    )
   }
 
   text
