@@ -1419,6 +1419,54 @@ test "a withdrawal says to check the next month, if that's announced" with scena
   })
 }
 
+test "a moved event keeps its dates when its name gains a space that can't be seen" with scenarios {
+  with_tool(() => {
+    _ = output_of("announce Syaaban-1448 2027-01-09")
+    write_events([
+      "Raya,1 Syawal 1448,daytime,0",
+      "Open house,10 Syawal 1448,daytime,0",
+      "Talk,20 Syawal 1448,daytime,0",
+    ])
+    _ = output_of("events events.csv")
+    write_events([
+      "Raya\u{a0},2 Syawal 1448,daytime,0",
+      "Open\u{200b}house,9 Syawal 1448,daytime,0",
+      "Talks,21 Syawal 1448,daytime,0",
+    ])
+    expect output_of("events events.csv --today 2027-01-31") == """
+      Changed notices:
+      - Raya (1 Syawal 1448)
+        Removed from the events.
+        Release Mon 2027-03-08.
+      - Raya\u{a0} (2 Syawal 1448)
+        Not final: Tue 2027-03-09 to Thu 2027-03-11.
+      - Open\u{200b}house (9 Syawal 1448)
+        Not final: Tue 2027-03-16 to Thu 2027-03-18.
+      - Open house (10 Syawal 1448)
+        Removed from the events.
+        Release Fri 2027-03-19.
+      - Talk (20 Syawal 1448)
+        Removed from the events.
+        Release Sat 2027-03-27 to Mon 2027-03-29.
+      - Talks (21 Syawal 1448)
+        Not final: Sun 2027-03-28 to Tue 2027-03-30.
+
+      Next observation: the evening of Sat 2027-02-06, for Ramadan 1448.
+
+      Preparations due: none.
+
+      Bookings that must hold two or more dates:
+      - Raya\u{a0} (2 Syawal 1448)
+        Hold 3 days: Tue 2027-03-09 to Thu 2027-03-11.
+      - Open\u{200b}house (9 Syawal 1448)
+        Hold 3 days: Tue 2027-03-16 to Thu 2027-03-18.
+      - Talks (21 Syawal 1448)
+        Hold 3 days: Sun 2027-03-28 to Tue 2027-03-30.
+
+      """
+  })
+}
+
 type Step =
   | announce(AnnouncedMonth, Slip)
   | announce_word(AnnouncedMonth, is_seen: Bool)
