@@ -92,9 +92,11 @@ pub table EventDay | word: Str | number: Int? {
   last             | "last"    | none
 }
 
-pub table EventName | word: Str {
-  feast             | "Feast"
-  talk              | "Talk"
+pub table EventName | word: Str        | looks_like: Str {
+  feast             | "Feast"          | "Feast"
+  talk              | "Talk"           | "Talk"
+  pasted_feast      | "Fe\u{200b}a st" | "Feast"
+  pasted_talk       | "Talk\u{a0}"     | "Talk"
 }
 
 pub data RunEnd { month: EventMonth, day: EventDay } where day is not :thirtieth
@@ -444,7 +446,8 @@ fn Model.removal_notice(self, event: ModelEvent, before: Model) -> Text {
   for other, _ in @events {
     is_at_same_time =
       other.lunar_date() == event.lunar_date() and other.is_evening == event.is_evening
-    if other.name == event.name or (is_at_same_time and not before.events.has(other)) {
+    if other.name.looks_like == event.name.looks_like
+        or (is_at_same_time and not before.events.has(other)) {
       needed = @days_of(other)
       days.retain(day => not needed.has(day))
     }

@@ -3,14 +3,14 @@
 import ./book { Book }
 import ./civil { Days, Range }
 import ./events { Event, Events }
-import ./label { Label }
+import ./label { Label, visible }
 import ./outlook
 
 // Whether the sheet's `other` may be `event` on a new date or under a new name. A row of the same
 // name needn't be new, since one event can move to the date that another has left.
 spec fn may_replace(book: Book, listed: Events, event: Event, other: Event) -> Bool {
   listed.has(other)
-    and (other.name == event.name
+    and (visible(other.name) == visible(event.name)
       or (not book.events.has(other) and other.date == event.date and other.time == event.time))
 }
 
@@ -73,7 +73,8 @@ pub fn released_dates(book: Book, listed: Events, today: civil.Day) -> Map<Event
 }
 
 // Whatever the committee goes on to decide, she hasn't been told to release a day on which her
-// event is held, once she has changed its date and time, or its name.
+// event is held, once she has changed its date and time, or its name. A move may also change the
+// name in ways that she can't see.
 pub proof fn its_day_is_never_released(
   book: Book,
   listed: Events,
@@ -83,7 +84,7 @@ pub proof fn its_day_is_never_released(
   truth: [Int],
 ) {
   require listed.has(now)
-  require now == Event { ..was, date: now.date, time: now.time }
+  require visible(now.name) == visible(was.name)
     or (now == Event { ..was, name: now.name } and not book.events.has(now))
   require book.announced.could_become(truth), now.date.last().month.number + 1 < truth.size
   claim if released_dates(book, listed, today).get(was) is some(ranges) {
