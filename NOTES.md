@@ -39,6 +39,8 @@
 12. A decision that's accepted as a word leaves my book and my notices just as typing its date would
     have.
 13. Stray quote marks never join two whole rows of an accepted sheet into one.
+14. When I move an event, no change to its name's spaces or invisible characters makes me release a
+    date that it may still fall on.
 
 ## Other rules
 - The projection narrows no range. So a range grows by a day for each month from the nearest
@@ -79,7 +81,8 @@
 - A removed event releases the dates that it had, less each date of any event of the same name in
   the new sheet, even one that was already listed. Civil dates are compared, whether daytime or
   evening. It releases none if that sheet adds an event with the same lunar date and time, which for
-  a run means the same at both ends.
+  a run means the same at both ends. Only here are names compared without their spaces and invisible
+  characters.
 - A removed event has no "Release" line if no date is left, if it had no dates, or if the latest
   that it had is before today.
 - The book keeps the changed notices of the latest command that had any. `changes` says which

@@ -91,6 +91,10 @@ with the same lunar date and time. So a move from 9 or 10 March to 10 or 11 Marc
 a name and a date in separate sheets, since an event whose name and date both change counts as
 another event. For the same reason, give a run the name of the rows that it replaces.
 
+For what's released, two names are the same if they match once all spaces and invisible characters
+are left out (Unicode's white space and default ignorable characters). So a pasted no-break space
+can't cost you a date. For everything else, names are compared and printed as they're written.
+
 A month is written as `Ramadan 1448`, `Ramadan-1448` or `1448-09`. The names are Muharam, Safar,
 Rabiulawal, Rabiulakhir, Jamadilawal, Jamadilakhir, Rejab, Syaaban, Ramadan, Syawal, Zulkaedah and
 Zulhijah. Muharram, Ramadhan and Zulhijjah are accepted too.
@@ -163,6 +167,9 @@ Notices:
 - So if an event's date or time is changed, no day on which it's held is among those released for
   the old row, however the months turn out. The same goes if just its name is changed, and the new
   row wasn't already listed.
+- Both of those hold however the name's spaces and invisible characters have changed. That the
+  characters left out are just those in Unicode's lists, and that case and accents still tell names
+  apart, is only tested.
 - The book that a command saves holds the changed notices of that very change, or if there are none,
   the ones that it held before. That `changes` prints them, and names the right command, is only
   tested.

@@ -3,7 +3,7 @@
 import ./book { Book }
 import ./civil { Days, Range }
 import ./events { Event, Events }
-import ./label { Label, visible }
+import ./label { Visible, visible }
 import ./outlook
 
 // Whether the sheet's `other` may be `event` on a new date or under a new name. A row of the same
@@ -39,9 +39,10 @@ pub fn released_dates(book: Book, listed: Events, today: civil.Day) -> Map<Event
 
   added = listed.keys().filter(event => not book.events.has(event))
   occasions = Set.of(added.map(event => (event.date, event.time)))
-  removed_names =
-    Set.of(book.events.keys().filter(event => not listed.has(event)).map(event => event.name))
-  needed = days_by_name(book, listed.keys().filter(event => removed_names.has(event.name)))
+  removed = book.events.keys().filter(event => not listed.has(event))
+  if removed.is_empty() { return Map() }
+  removed_names = Set.of(removed.map(event => visible(event.name)))
+  needed = days_by_name(book, listed.keys().filter(event => removed_names.has(visible(event.name))))
 
   var released = Map<Event, List<Range>>()
   for event, _ in book.events {
@@ -60,13 +61,15 @@ pub fn released_dates(book: Book, listed: Events, today: civil.Day) -> Map<Event
     if held.latest < today { continue }
 
     // Its name is among the removed ones, so `needed` has the dates of every row with that name.
-    prove removed_names.has(event.name)
+    name = visible(event.name)
+    prove removed_names.has(name)
     prove every day: Int {
-      (needed.get(event.name) is some(days) and days.has(day))
-        == any other, _ in listed { other.name == event.name and may_fall_on(book, other, day) }
+      (needed.get(name) is some(days) and days.has(day)) == any other, _ in listed {
+        visible(other.name) == name and may_fall_on(book, other, day)
+      }
     }
 
-    released[event] = if needed.get(event.name) is some(days) { held.outside(days) } else { [held] }
+    released[event] = if needed.get(name) is some(days) { held.outside(days) } else { [held] }
   }
 
   released
@@ -97,31 +100,33 @@ pub proof fn its_day_is_never_released(
 }
 
 // Thousands of events may share a name, so their dates are put together just once.
-fn days_by_name(book: Book, events: [Event]) -> Map<Label, Days> {
-  claim every name: Label {
+fn days_by_name(book: Book, events: [Event]) -> Map<Visible, Days> {
+  claim every name: Visible {
     every day: Int {
-      (result.get(name) is some(days) and days.has(day))
-        == any event in events { event.name == name and may_fall_on(book, event, day) }
+      (result.get(name) is some(days) and days.has(day)) == any event in events {
+        visible(event.name) == name and may_fall_on(book, event, day)
+      }
     }
   }
 
-  var ranges = Map<Label, List<Range>>()
+  var ranges = Map<Visible, List<Range>>()
   for at, event in events {
-    invariant every name: Label {
+    invariant every name: Visible {
       every day: Int {
-        (ranges.get(name) is some(named) and civil.covers(named, day))
-          == any done in events[..at] { done.name == name and may_fall_on(book, done, day) }
+        (ranges.get(name) is some(named) and civil.covers(named, day)) == any done in events[..at] {
+          visible(done.name) == name and may_fall_on(book, done, day)
+        }
       }
     }
 
     if book.dates_of(event).range() is some(range) {
-      ranges.get_or_insert(event.name, []).push(range)
+      ranges.get_or_insert(visible(event.name), []).push(range)
     }
   }
 
-  var days = Map<Label, Days>()
+  var days = Map<Visible, Days>()
   for name, named in ranges {
-    invariant every other: Label {
+    invariant every other: Visible {
       every day: Int {
         (days.get(other) is some(found) and found.has(day))
           == (not _rest.has(other) and ranges.get(other) is some(all) and civil.covers(all, day))

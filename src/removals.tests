@@ -1,5 +1,6 @@
 import time
 import ./book { Announcement }
+import ./label { Label }
 import ./lunar
 
 // White_Space and Default_Ignorable_Code_Point, as Unicode lists them.
