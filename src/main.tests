@@ -1467,6 +1467,50 @@ test "a moved event keeps its dates when its name gains a space that can't be se
   })
 }
 
+test "a projection that's loaded late points out a start that it disagrees with" with scenarios {
+  changed = """
+    Changed notices:
+    - Start of Ramadan 1448
+      Final: Sun 2027-02-07, beginning at sunset on Sat 2027-02-06.
+      The projection had Mon 2027-02-08.
+    - Raya (1 Syawal 1448)
+      Not final: Mon 2027-03-08 or Tue 2027-03-09.
+      Projected for Tue 2027-03-09.
+
+    """
+
+  with_tool(() => {
+    write_file("projection.csv", "month,first_day\nRejab 1448,2026-12-11\n")
+    _ = output_of("project projection.csv")
+    _ = output_of("announce Rejab-1448 2026-12-10")
+    start_book_with_raya()
+    _ = output_of("announce Ramadan-1448 2027-02-07")
+    write_file(
+      "projection.csv",
+      """
+        month,first_day
+        Rejab 1448,2026-12-11
+        Syaaban 1448,2027-01-09
+        Ramadan 1448,2027-02-08
+        Syawal 1448,2027-03-09
+        """,
+    )
+    expect output_of("project projection.csv --today 2027-02-10") == """
+      {changed}
+      Next observation: the evening of Sun 2027-03-07, for Syawal 1448.
+
+      Preparations due: none.
+
+      Bookings that must hold two or more dates:
+      - Raya (1 Syawal 1448)
+        Hold 2 days: Mon 2027-03-08 and Tue 2027-03-09.
+
+      """
+    expect output_of("project projection.csv").starts_with(no_changes)
+    expect output_of("changes") == "From the projection.\n\n{changed}"
+  })
+}
+
 type Step =
   | announce(AnnouncedMonth, Slip)
   | announce_word(AnnouncedMonth, is_seen: Bool)
