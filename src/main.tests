@@ -1655,6 +1655,17 @@ test "it agrees as any month is withdrawn, whichever others are announced" with 
   ])
 }
 
+// Month 3 isn't announced, though only one start is left for it.
+test "it agrees as one projection replaces another, after the announcements" with scenarios {
+  set_time_limit(120s)
+  expect_as_modeled(100, [
+    :announce(2, 0),
+    :announce(4, 1),
+    :project(each(-1, 0, 1), left_out: []),
+    :project(each(-1, 0, 1), left_out: [each(2, 5)]),
+  ])
+}
+
 // Whether the crescent was seen, for each month from Ramadan 1448 on.
 type Sightings = List<Bool> where it.size <= 13
 

@@ -411,6 +411,12 @@ fn Model.month_notice(self, month: Int) -> Text {
   "Not final: not announced, but no date other than {day_text(day)} is possible."
 }
 
+// Returns the projected start, if the month is announced for another day.
+fn Model.dispute(self, month: Int) -> Int? {
+  projected = try @projected.get(month)
+  if projected == try @announced.get(month) { none } else { projected }
+}
+
 // What a command prints when it has changed the book from `before` to this.
 pub fn Model.report_since(self, before: Model) -> Text {
   "{@changes_since(before)}\n{@outstanding()}"
@@ -419,11 +425,13 @@ pub fn Model.report_since(self, before: Model) -> Text {
 pub fn Model.changes_since(self, before: Model) -> Text {
   var changed = List<Text>()
   for month in 0..8 {
-    if @month_notice(month) == before.month_notice(month) { continue }
-    var text = "Start of {month_names[month]}\n  {@month_notice(month)}"
-    if @announced.get(month) is some(day) and @projected.get(month) is some(had) and had != day {
-      text.add("\n  The projection had {day_text(had)}.")
+    if @month_notice(month) == before.month_notice(month)
+        and (@dispute(month) is none or @dispute(month) == before.dispute(month)) {
+      continue
     }
+
+    var text = "Start of {month_names[month]}\n  {@month_notice(month)}"
+    if @dispute(month) is some(had) { text.add("\n  The projection had {day_text(had)}.") }
 
     is_withdrawn = before.announced.has(month) and not @announced.has(month)
     if is_withdrawn and @announced.get(month + 1) is some(day) {

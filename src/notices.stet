@@ -102,10 +102,29 @@ pub fn changed_events(before: Book, after: Book) -> List<Event> {
   changed
 }
 
-// Returns the months whose starts have become certain or final, or have stopped being so.
+// Whether the month is announced for one day, and projected for this other one.
+spec fn is_disputed(book: Book, month: MonthNumber, projected: Int) -> Bool {
+  book.projection.lists(month, projected)
+    and any start in book.announced.starts { start.month == month and start.day != projected }
+}
+
+// Returns the months whose starts have become certain or final, or have stopped being so, and the
+// announced ones that are newly projected for another day.
 pub fn changed_months(before: Book, after: Book) -> List<MonthNumber> {
   claim every month: MonthNumber {
-    result.has(month) == (before.announced.certainty(month) != after.announced.certainty(month))
+    result.has(month)
+      == (before.announced.certainty(month) != after.announced.certainty(month) or any day: Int {
+        is_disputed(after, month, day) and not before.projection.lists(month, day)
+      })
+  }
+
+  // Whichever was entered first, an announcement and a projection never come to differ unnoticed.
+  claim every month: MonthNumber {
+    every day: Int {
+      if is_disputed(after, month, day) and not is_disputed(before, month, day) {
+        result.has(month)
+      }
+    }
   }
 
   // No month outside the announced ones can be certain.
