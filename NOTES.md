@@ -121,7 +121,11 @@
   listed from the day that it's due, until the latest date on which the event may begin has passed.
   An event with 0 preparation days has no preparation.
 - A projection may leave months out, but is refused if it lists one twice or needs a month of other
-  than 29 or 30 days. It may disagree with the announcements, and notices then say so.
+  than 29 or 30 days. It may disagree with the announcements.
+- `project` gives an announced month's notice again, with "The projection had" and the new
+  projection's day, if that differs from both the announcement and the old projection. These come in
+  month order before the events, and are kept like any others. A month that the projection agrees
+  with or leaves out gets none, and nor does one that isn't announced, even if its start is certain.
 - A single event on a 30th has no projected date if the projection gives its month 29 days.
 - The history only grows. A withdrawal is one more entry, and is refused for a month that has no
   standing announcement.

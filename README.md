@@ -38,7 +38,7 @@ The last of those prints this, among other things:
 
 | Command | What it does |
 |-|-|
-| `project FILE` | Replaces the projected calendar, which is shown as a guide and narrows no range. |
+| `project FILE` | Replaces the projected calendar, which is shown as a guide and narrows no range. It points out announced months that it newly disagrees with. |
 | `events FILE` | Replaces the events. |
 | `announce MONTH FIRST-DAY [--source TEXT]` | Records a decision. FIRST-DAY is `seen`, `not-seen`, or the date of the month's first **daytime**, and not of the observation. |
 | `withdraw MONTH --reason TEXT` | Takes back an announcement that was entered wrongly. |
@@ -156,8 +156,11 @@ Notices:
   one for each end. Whether that date is called ruled out is only tested.
 - A projection alters nothing else in an event's notice. Neither a projection nor an announcement
   alters a final one.
-- The changed notices are for exactly the events whose notices differ, and the months whose starts
-  have become certain or final, or have stopped being so.
+- The changed notices are for exactly the events whose notices differ, the months whose starts have
+  become certain or final, or have stopped being so, and the announced months that a new projection
+  starts on another day, unless the old one had that day too.
+- So a month gets a notice when its announcement and the projection come to differ, whichever was
+  entered first.
 - "Release" names exactly the dates that leave an event's range, and "Also hold" exactly those that
   join it, for an event that's listed both before and after the change. Neither is given when you
   withdraw the only announcement, or enter the first one.

@@ -108,14 +108,21 @@ spec fn is_disputed(book: Book, month: MonthNumber, projected: Int) -> Bool {
     and any start in book.announced.starts { start.month == month and start.day != projected }
 }
 
+pub fn disputed_start(book: Book, month: MonthNumber) -> civil.Day? {
+  claim every day: Int { (result == day) == is_disputed(book, month, day) }
+
+  announced = try book.announced.recorded_start(month)
+  projected = try book.projection.start_of(month)
+  if projected == announced { none } else { projected }
+}
+
 // Returns the months whose starts have become certain or final, or have stopped being so, and the
 // announced ones that are newly projected for another day.
 pub fn changed_months(before: Book, after: Book) -> List<MonthNumber> {
   claim every month: MonthNumber {
     result.has(month)
-      == (before.announced.certainty(month) != after.announced.certainty(month) or any day: Int {
-        is_disputed(after, month, day) and not before.projection.lists(month, day)
-      })
+      == (before.announced.certainty(month) != after.announced.certainty(month)
+        or (disputed_start(after, month) is some(day) and not before.projection.lists(month, day)))
   }
 
   // Whichever was entered first, an announcement and a projection never come to differ unnoticed.
@@ -134,7 +141,11 @@ pub fn changed_months(before: Book, after: Book) -> List<MonthNumber> {
 
   var changed = List<MonthNumber>()
   for month in first..last + 1 {
-    if before.announced.certainty(month) != after.announced.certainty(month) { changed.push(month) }
+    if before.announced.certainty(month) != after.announced.certainty(month)
+        or (disputed_start(after, month) is some(day)
+          and before.projection.start_of(month) != day) {
+      changed.push(month)
+    }
   }
 
   changed

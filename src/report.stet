@@ -94,9 +94,7 @@ fn month_notice(before: Book, after: Book, month: MonthNumber) -> Lines {
   }
 
   // This also helps to catch a slip, such as the observation's date in place of the first day's.
-  if certainty is :recorded(day)
-      and after.projection.start_of(month) is some(projected)
-      and projected != day {
+  if notices.disputed_start(after, month) is some(projected) {
     text.add("\n  The projection had {day_text(projected)}.")
   }
 
