@@ -1511,6 +1511,26 @@ test "a projection that's loaded late points out a start that it disagrees with"
   })
 }
 
+fn no_book_at(file: Str, is_word: Bool = false) -> Text {
+  "no book was found at {file}. Run this in the book's folder, or name the book with --book"
+    + if is_word {
+      ". If you have none yet, a new book's first announcement needs a date"
+    } else {
+      ""
+    }
+}
+
+test "in the wrong folder, a word or a withdrawal says that there's no book" with scenarios {
+  with_tool(() => {
+    expect_refusal(
+      "announce Ramadan-1448 seen --today 2027-02-06",
+      no_book_at("crescent.json", is_word: true),
+      exit_code: 2,
+    )
+    expect_refusal("withdraw Ramadan-1448 --reason slip", no_book_at("crescent.json"), exit_code: 2)
+  })
+}
+
 type Step =
   | announce(AnnouncedMonth, Slip)
   | announce_word(AnnouncedMonth, is_seen: Bool)
