@@ -124,11 +124,7 @@ test "a missing book is reported, and --book names another" with scenarios {
     expect output_of("--book other.json announce 1448-08 2027-01-09")
       .starts_with("Started a new book.")
     expect output_of("history --book other.json").contains("Syaaban 1448")
-    expect_refusal(
-      each("history", "changes"),
-      "crescent.json: no such file or folder",
-      exit_code: 2,
-    )
+    expect_refusal(each("history", "changes"), no_book_at("crescent.json"), exit_code: 2)
   })
 }
 
@@ -1245,9 +1241,9 @@ test "a word is refused while the month before has two possible starts, even if 
   })
 }
 
-test "a word can't be the first announcement, or start a book" with scenarios {
+test "a word can't be a book's first announcement" with scenarios {
   with_tool(() => {
-    if each(false, true) { _ = output_of("project projection.csv") }
+    _ = output_of(each("events events.csv", "project projection.csv"))
     expect_refusal("announce Ramadan-1448 not-seen", nothing_to_count_from("Syaaban 1448"))
   })
 }
@@ -1531,6 +1527,41 @@ test "in the wrong folder, a word or a withdrawal says that there's no book" wit
   })
 }
 
+// This has to cover every kind of command, so one that's added has to be decided here too.
+fn arguments_of(command: Command) -> Text {
+  match command {
+    :project(_) => "project projection.csv"
+    :events(_) => "events events.csv"
+    :announce(month, decided, _) => "announce '{month}' {decided}"
+    :withdraw(month, _) => "withdraw '{month}' --reason slip"
+    :status => "status"
+    :changes => "changes"
+    :months => "months"
+    :history => "history"
+  }
+}
+
+test "with no book, any command either says that it started one, or that none was found" (
+  command: Command,
+) with scenarios {
+  set_time_limit(120s)
+  with_tool(() => {
+    is_word = command is :announce(_, :sighting(_), _)
+    is_start = command is :project(_) | :events(_) | :announce(_, :date(_), _)
+    for file in ["crescent.json", "other.json", "nowhere/book.json", "events.csv/book.json"] {
+      option = if file == "crescent.json" { "" } else { "--book {file}" }
+      result = run_command("{arguments_of(command)} {option}")
+      if not is_start {
+        stderr = "crescent: {no_book_at(file, is_word)}\n"
+        expect result == CommandResult { exit_code: 2, stderr }
+        expect read_file("{file}") is none
+      } else if not file.has('/') {
+        expect result.exit_code == 0 and result.stdout.starts_with("Started a new book.\n")
+      }
+    }
+  })
+}
+
 type Step =
   | announce(AnnouncedMonth, Slip)
   | announce_word(AnnouncedMonth, is_seen: Bool)
@@ -1784,6 +1815,16 @@ test "a word counts from the book as it is when its turn comes" with scenarios {
 test "two commands may both try to start the book" with scenarios {
   with_tool(
     () => check_concurrent("announce Syaaban-1448 2027-01-09", "events events.csv", reads: readers)
+  )
+}
+
+test "a command that needs the book may come as another starts it" with scenarios {
+  with_tool(
+    () => check_concurrent(
+      "announce Syaaban-1448 2027-01-09",
+      each("announce Ramadan-1448 seen", "withdraw Syaaban-1448 --reason mistyped"),
+      reads: readers,
+    )
   )
 }
 
