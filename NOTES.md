@@ -1,12 +1,6 @@
 # Notes
 
 ## Open questions about the spec
-- **Should `seen` or `not-seen` ever count from a projected start?** The ticket's "with the year's
-  projection loaded, there's nearly always one" suggests so, but that would make a final date out of
-  the projection, against rules 1 and 3. If Ramadan is projected for 2027-02-08 but began a day
-  earlier, Syawal `seen` would be final on 9 March, and release the 8th, which is Raya. So a word is
-  refused if only the projection gives the month before a first day. Announce that month first, or
-  type the date.
 - **Is it right to refuse a little more than a cell that holds a whole row?** That limit alone
   doesn't keep rule 13. Two rows that each end in `",","` (three ditto marks) become one, and no cell
   of it has enough separators. So such a row is refused too, as "Other rules" says. What still can't
@@ -67,7 +61,7 @@
   "First day" that `months` gives that month, if it's a single date: one that was announced, or the
   only one that the announcements allow. The month before doesn't become final by that.
 - Otherwise a word gives no date, and is refused, even if its own month is already announced. So is
-  a word that would give a date after 9999-12-31.
+  a word that would give a date after 9999-12-31. A word never counts from a projected start.
 - The book keeps a word's date, and not the word. So withdrawing the month before doesn't move it.
 - A withdrawn month's notice ends with a "Check" line just when the next month is announced, by word
   or by date, even if the withdrawn month's start stays certain. No other month is named.
@@ -110,6 +104,9 @@
   for a whole row on each side, counting those in all of its cells. A mark is lone if the cell that
   it quotes, spaces aside, begins with a separator or a line break, or ends with a separator. For the
   headings, a whole row is just the needed columns.
+- The message for a missing book names the file and mentions `--book`. For a word, it adds that a new
+  book's first announcement needs a date. A book is missing too if its folder is, or if it's a link
+  that leads nowhere.
 - A book that can't be read is reported, and never saved over.
 - Repeating a recorded announcement succeeds and changes nothing, not even its source.
 - Announcements may skip months and come in any order. If those on both sides leave a month just one

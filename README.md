@@ -56,10 +56,11 @@ month before, or type the date, as you have to for a book's first announcement.
 If you withdraw a month and the one just after it is announced, the notice tells you to check that
 one too. It may have been counted from the mistake, and its date doesn't move.
 
-Everything is kept in crescent.json, or in the file that `--book` names. `--today DATE` reports as
-of another day. The exit code is 1 for a refused entry or sheet, 2 for a wrong command line or a
-file that can't be read or saved, and 3 if the output was lost. A closed pipe ends it with no
-message.
+Everything is kept in crescent.json, or in the file that `--book` names. If that's missing, only
+`project`, `events` and `announce` with a date start a book, and the rest say that no book was found.
+`--today DATE` reports as of another day. The exit code is 1 for a refused entry or sheet, 2 for a
+wrong command line, a missing book or a file that can't be read or saved, and 3 if the output was
+lost. A closed pipe ends it with no message.
 
 If the output was lost or a command was cut off, run `changes`. **Only the latest changed notices
 are kept,** so do that before you enter anything else. A command that's refused, or has no changed
@@ -206,6 +207,7 @@ book that breaks it is reported, and left as it is.
   are tried in every choice of a small sheet's cells.
 - That the book reads back as it was saved, survives a crash or a full disk, and is safe from two
   runs at once. That includes its kept notices, which are never there without their change.
+- Which commands start a book, and what the others say where there is none.
 - That a book from before `changes` or runs opens. An earlier version refuses a book that has a run,
   and one from before `changes` refuses a book that has kept notices.
 - Size: a projection of 9,999 years, with 20,000 events and a century of announcements, and a sheet

@@ -39,6 +39,11 @@ fn Command.saves(self) -> Bool {
   }
 }
 
+// The others build on what's in the book, so without one they're most likely in the wrong folder.
+fn Command.may_start_book(self) -> Bool {
+  self is :project(_) | :events(_) | :announce(_, :date(_), _)
+}
+
 data Announce {
   source: Label?,  // who announced it, or where
 }
@@ -87,21 +92,26 @@ fn run(options: Options) -> Text {
   path: Path = options.book?.path() else "crescent.json"
   now = date_in_malaysia()
   today = (options.today else now).day_number()
+  may_start_book = options.command.may_start_book()
   match options.command {
     :project(file) => {
       projected = projection.read_sheet(io.read_text(file.path()))
-      enter(path, :projection, today, (edit book) => book.projection = projected)
+      enter(path, :projection, today, may_start_book, (edit book) => book.projection = projected)
     }
     :events(file) => {
       listed = events.read_sheet(io.read_text(file.path()))
-      enter(path, :events, today, (edit book) => book.events = listed)
+      enter(path, :events, today, may_start_book, (edit book) => book.events = listed)
     }
-    :announce(month, decided, announce) => enter(path, :announcement(month), today, (edit book) => {
-      book.announce_decision(month, decided, announce.source, now)
-    })
+    :announce(month, decided, announce) => {
+      enter(path, :announcement(month), today, may_start_book, (edit book) => {
+        book.announce_decision(month, decided, announce.source, now)
+      })
+    }
     :withdraw(month, withdraw) => {
       withdrawal = Withdrawal { month, reason: withdraw.reason }
-      enter(path, :withdrawal(month), today, (edit book) => book.withdraw(withdrawal, now))
+      enter(path, :withdrawal(month), today, may_start_book, (edit book) => {
+        book.withdraw(withdrawal, now)
+      })
     }
     :status => {
       book = storage.load(path)
@@ -118,12 +128,23 @@ fn enter<E>(
   path: Path,
   cause: Cause,
   today: civil.Day,
+  may_start_book: Bool,
   apply: readonly fn(edit Book) fails E,
 ) -> Text {
-  change = storage.change(path, cause, today, apply)
+  change = storage.change(path, cause, today, may_start_book, apply)
   opening = if change.is_new_book { "Started a new book.\n\n" } else { "" }
   notices = report.changed_section(change.notices)
   "{opening}{notices}\n{report.outstanding(change.after, today)}"
+}
+
+fn no_book_message(path: Str, command: Command) -> Text {
+  var message =
+    "no book was found at {path}. Run this in the book's folder, or name the book with --book"
+  if command is :announce(_, :sighting(_), _) {
+    message.add(". If you have none yet, a new book's first announcement needs a date")
+  }
+
+  message
 }
 
 fn complain(exit_code: u8, message: Str) -> u8 {
@@ -137,6 +158,7 @@ fn main() -> u8 {
       book.Refusal(refusal) => complain(1, "{refusal}")
       decision.Undated(undated) => complain(1, "{undated}")
       sheet.Mistake(mistake) => complain(1, "the sheet has a mistake: {mistake.reason}")
+      storage.NoBook(missing) => complain(2, no_book_message(missing.path, options.command))
       book.Damaged(damaged) => complain(2, "the book is damaged: {damaged.reason}")
       io.Error(reason) => complain(2, reason.unquoted())
     }

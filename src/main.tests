@@ -1527,32 +1527,28 @@ test "in the wrong folder, a word or a withdrawal says that there's no book" wit
   })
 }
 
-// This has to cover every kind of command, so one that's added has to be decided here too.
-fn arguments_of(command: Command) -> Text {
-  match command {
-    :project(_) => "project projection.csv"
-    :events(_) => "events events.csv"
-    :announce(month, decided, _) => "announce '{month}' {decided}"
-    :withdraw(month, _) => "withdraw '{month}' --reason slip"
-    :status => "status"
-    :changes => "changes"
-    :months => "months"
-    :history => "history"
-  }
+table Request | arguments: Str                        | starts_book: Bool {
+  project     | "project projection.csv"              | true
+  events      | "events events.csv"                   | true
+  by_date     | "announce Ramadan-1448 2027-02-08"    | true
+  seen        | "announce Ramadan-1448 seen"          | false
+  not_seen    | "announce Ramadan-1448 not-seen"      | false
+  withdraw    | "withdraw Ramadan-1448 --reason slip" | false
+  status      | "status"                              | false
+  changes     | "changes"                             | false
+  months      | "months"                              | false
+  history     | "history"                             | false
 }
 
-test "with no book, any command either says that it started one, or that none was found" (
-  command: Command,
-) with scenarios {
-  set_time_limit(120s)
+test "with no book, any command either says that it started one, or that none was found"
+    with scenarios {
+  request = each(Request.all)
   with_tool(() => {
-    is_word = command is :announce(_, :sighting(_), _)
-    is_start = command is :project(_) | :events(_) | :announce(_, :date(_), _)
     for file in ["crescent.json", "other.json", "nowhere/book.json", "events.csv/book.json"] {
       option = if file == "crescent.json" { "" } else { "--book {file}" }
-      result = run_command("{arguments_of(command)} {option}")
-      if not is_start {
-        stderr = "crescent: {no_book_at(file, is_word)}\n"
+      result = run_command("{request.arguments} {option}")
+      if not request.starts_book {
+        stderr = "crescent: {no_book_at(file, is_word: request is :seen | :not_seen)}\n"
         expect result == CommandResult { exit_code: 2, stderr }
         expect read_file("{file}") is none
       } else if not file.has('/') {

@@ -5,7 +5,16 @@ import ./civil
 import ./label { Lines }
 import ./report
 
-pub fn load(path: Path) -> Book { book.decode(io.read(path)) }
+pub data NoBook { path: Text }
+
+pub fn load(path: Path) -> Book {
+  require_book(path)
+  book.decode(io.read(path))
+}
+
+fn require_book(path: Path) {
+  if io.stat(path) is none { fail NoBook { path: path.display() } }
+}
 
 pub data Change { after: Book, notices: List<Lines>, is_new_book: Bool }
 
@@ -15,10 +24,15 @@ pub fn change<E>(
   path: Path,
   cause: Cause,
   today: civil.Day,
+  may_start_book: Bool,
   apply: readonly fn(edit Book) fails E,
 ) -> Change {
+  // An update would fail in its own words if the folder were missing too, or couldn't be written.
+  if not may_start_book { require_book(path) }
+
   var made: Change? = none
   io.update(path, contents => {
+    if contents is none and not may_start_book { fail NoBook { path: path.display() } }
     before = open(contents)
     var after = copy before
     apply(edit after)

@@ -2,6 +2,17 @@
 # Runs the built program, $PROGRAM, on real files in an empty folder.
 set -eu
 
+# Where there's no book, a word leaves nothing behind, even through a link that leads nowhere.
+mkdir empty
+ln -s empty/book.json link.json
+for book in empty/book.json link.json; do
+  code=0
+  "$PROGRAM" --book "$book" announce Ramadan-1448 seen 2> err || code=$?
+  [ "$code" = 2 ]
+  grep -q "no book was found at $book" err
+done
+rmdir empty
+
 "$PROGRAM" announce Syaaban-1448 2027-01-09 > out
 "$PROGRAM" history | grep -q 'Syaaban 1448  starts Sat 2027-01-09'
 
