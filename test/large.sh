@@ -12,14 +12,20 @@ with open("projection.csv", "w") as sheet:
     print("month,first_day", file=sheet)
     for index in reversed(range(9999 * 12)): print(f"{month(index)},{first_day(index)}", file=sheet)
 
+with open("later.csv", "w") as sheet:
+    print("month,first_day,source", file=sheet)
+    for index in range(9999 * 12):
+        day = datetime.date.fromisoformat(first_day(index)) + datetime.timedelta(1)
+        print(f'{month(index)},{day},"Almanac,\npage 2"', file=sheet)
+
 with open("events.csv", "w") as sheet:
     print("name,date,time,preparation_days", file=sheet)
     for index in range(20000): print(f"Event {index},15 {month(index)},evening,9", file=sheet)
 
-for day in (15, 16):
-    with open(f"talks{day}.csv", "w") as sheet:
+for day, name in ((15, "Talk"), (16, "Ta\u200blk\u00a0")):
+    with open(f"talks{day}.csv", "w", encoding="utf-8") as sheet:
         print("name,date,time,preparation_days", file=sheet)
-        for index in range(20000): print(f"Talk,{day} {month(index)},evening,9", file=sheet)
+        for index in range(20000): print(f"{name},{day} {month(index)},evening,9", file=sheet)
 
 for name, day in (("runs.csv", 1), ("shorter.csv", 2)):
     with open(name, "w") as sheet:
@@ -60,8 +66,9 @@ crescent --book by_word.json announce 101-01 not-seen
 [ "$(grep -c '^  Release' out)" = 18800 ]
 cmp out expected
 
-# Every event is renamed, and then 20,000 with one name are moved by a day. The first 1,200 release
-# their final dates, and 28 more their earliest. After that, the month before's talk needs that date.
+# Every event is renamed, and then 20,000 with one name are moved by a day, as that name gains
+# characters that can't be seen. The first 1,200 release their final dates, and 28 more their
+# earliest. After that, the month before's talk needs that date.
 crescent events talks15.csv
 [ "$(grep -c '^  Removed' out)" = 20000 ]
 [ "$(grep -c '^  Release' out)" = 0 ]
@@ -80,3 +87,7 @@ crescent events shorter.csv
 crescent announce 9999-12 "$(cat last_start)"
 crescent status
 [ "$(grep -c '^  First' out)" = 20000 ]
+
+# A projection with a cell of two lines in every row is a day later than all 1,201 announcements.
+crescent project later.csv
+[ "$(grep -c '^  The projection had' out)" = 1201 ]
