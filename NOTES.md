@@ -3,10 +3,12 @@
 ## Open questions about the spec
 - **Is it right to refuse a little more than a cell that holds a whole row?** That limit alone
   doesn't keep rule 13. Two rows that each end in `",","` (three ditto marks) become one, and no cell
-  of it has enough separators. So such a row is refused too, as "Other rules" says. What still can't
-  be told from a spreadsheet's own quoting is marks that enclose text just as it would: `"Hall,6"`
-  within one line of rows that two more such marks join, or a pair that joins the headings to the
-  only row.
+  of it has enough separators. So a row with a lone quote mark is also refused if it could be two
+  whole rows, as "Other rules" says.
+- **Should that go for a row with no lone mark too?** It's read as before, since its marks enclose
+  text just as a spreadsheet's do, and refusing it would refuse some sheets that hold two addresses.
+  So rule 13 can still be broken by four such stray marks in two rows (`"Hall,6"` and a pair that
+  joins them), or by a pair that joins the headings to the first row.
 
 ## Rules that must always hold
 1. A month's start is final only when I've recorded its announcement. Neither the projection nor

@@ -74,10 +74,11 @@ Both sheets are CSV in UTF-8. A projection has the columns `month` and `first_da
   so it's on the civil day before that day's daytime.
 - `preparation_days`, which may be 0
 
-A cell in another column may have several lines. But a sheet is refused if such a cell also has the
-separators for a whole row, which is one fewer than the sheet's columns. That's what two stray quote
-marks make of two rows, so look for a ditto mark (") in the row that the message names. Ditto marks
-in several columns spread the separators over several cells, and are refused too (NOTES.md).
+Other columns are ignored, and their cells may have several lines. But a sheet is refused if any cell
+has both a line break and the separators for a whole row, which is one fewer than the sheet's
+columns. That's what two stray quote marks make of two rows, so look for a ditto mark (") in the row
+that the message names. Ditto marks in several columns can spread those separators over several
+cells, and are then refused too. NOTES.md has that rule, and what it can't catch.
 
 A run is written as `last Ramadan 1448 to 3 Syawal 1448`, or within one month as
 `1 to last Ramadan 1448`. It's one event, held on every lunar day from its first to its last. It has
@@ -171,8 +172,8 @@ Notices:
 - So if an event's date or time is changed, no day on which it's held is among those released for
   the old row, however the months turn out. The same goes if just its name is changed, and the new
   row wasn't already listed.
-- Both of those hold however the name's spaces and invisible characters have changed. That the
-  characters left out are just those in Unicode's lists, and that case and accents still tell names
+- In both of those, a name stays the same when spaces or invisible characters are put in or taken
+  out. That those are the characters in Unicode's lists, and that any other difference tells names
   apart, is only tested.
 - The book that a command saves holds the changed notices of that very change, or if there are none,
   the ones that it held before. That `changes` prints them, and names the right command, is only
@@ -203,8 +204,8 @@ book that breaks it is reported, and left as it is.
   on the right values, and that events are listed in order. The history and the error messages have
   examples only.
 - Reading sheets, dates, runs, the two words and the command line, which sheets are refused, and
-  today's date in Malaysia. That includes that stray quote marks join no rows, for which ditto marks
-  are tried in every choice of a small sheet's cells.
+  today's date in Malaysia. To see that ditto marks join no rows, they're tried in every choice of
+  a small sheet's ignored cells.
 - That the book reads back as it was saved, survives a crash or a full disk, and is safe from two
   runs at once. That includes its kept notices, which are never there without their change.
 - Which commands start a book, and what the others say where there is none.

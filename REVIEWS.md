@@ -96,3 +96,8 @@ Syaaban 1448 is announced for 2027-01-09.
    Ramadan `seen`, and then change only that event's preparation days. `status` is the same byte for
    byte, but its "not held" notice counts as changed, so `changes` loses the announcement's "Release"
    lines. The tests' model expects this. Should only a notice whose text differs count?
+
+## Settled since
+
+The ticket "Five faults that can cost a booking" settled the first review's choice 1, the no-break
+space in its choice 4 and its open question, and the second review's choices 1, 2 and 4.
