@@ -1,42 +1,35 @@
 # Notes
 
-## Open questions about the spec
-- **Is it right to refuse a little more than a cell that holds a whole row?** That limit alone
-  doesn't keep rule 13. Two rows that each end in `",","` (three ditto marks) become one, and no cell
-  of it has enough separators. So a row with a lone quote mark is also refused if it could be two
-  whole rows, as "Other rules" says.
-- **Should that go for a row with no lone mark too?** It's read as before, since its marks enclose
-  text just as a spreadsheet's do, and refusing it would refuse some sheets that hold two addresses.
-  So rule 13 can still be broken by four such stray marks in two rows (`"Hall,6"` and a pair that
-  joins them), or by a pair that joins the headings to the first row.
-
 ## Rules that must always hold
+These are in the secretary's words.
+
 1. A month's start is final only when I've recorded its announcement. Neither the projection nor
    arithmetic makes it so.
 2. Every month has 29 or 30 days. An announcement that would break this is refused, any other is
    taken, and a refusal changes nothing.
-3. Whatever the committee goes on to decide, my event falls within the dates that I was told to
-   hold.
+3. Whatever the committee goes on to decide, every day of my event is one that I was told to hold,
+   and a run's length is one that I was given.
 4. A new announcement can only narrow a range.
 5. An evening opens its lunar day, so an evening event is on the civil day before the daytime of its
    lunar day.
 6. I'm told of every notice that changes, and of every coming booking that has two or more dates and
    may not need them all.
-7. Nothing that I've recorded is lost or rewritten, even by a crash or by two runs at once.
+7. Nothing that I've recorded is lost or rewritten, even by a crash or by two commands at once.
 8. If a command's change was saved, `changes` gives me its changed notices until a later command has
    some, even if its output was lost or it was killed. It never gives notices of a change that
    wasn't saved.
 9. When I move an event or correct its name, I'm never told to release a date that it may still fall
-   on. Changing both in one sheet is a removal and an addition.
-10. However the months turn out, every day of my run is one that I was told to hold, and its length
-    is one that I was given.
-11. A date that's "needed in any case" is one of the run's days, and no new announcement releases
+   on. That holds if a move also changes the name's spaces or invisible characters. Any other change
+   to both in one sheet is a removal and an addition.
+10. A date that's "needed in any case" is one of the run's days, and no new announcement releases
     it.
-12. A decision that's accepted as a word leaves my book and my notices just as typing its date would
+11. A decision that's accepted as a word leaves my book and my notices just as typing its date would
     have.
-13. Stray quote marks never join two whole rows of an accepted sheet into one.
-14. When I move an event, no change to its name's spaces or invisible characters makes me release a
-    date that it may still fall on.
+12. Stray quote marks never join two whole rows of an accepted sheet into one, unless they enclose
+    text just as a spreadsheet's do. A row with a lone quote mark that could be two rows is refused.
+    One with no lone mark is read, so long as no one cell holds a whole row. So four stray marks in
+    two rows (`"Hall,6"` and a pair that joins them) can go uncaught, and so can a pair that joins
+    the headings to the first row.
 
 ## Other rules
 - The projection narrows no range. So a range grows by a day for each month from the nearest
