@@ -5,28 +5,30 @@ import server/scenarios {
 }
 import ./model { AnnouncedMonth, Model, ModelEvent, Preparation, Slip, Today }
 
-const events_sheet = """
-  name,date,time,preparation_days
-  Open house,1 Syawal 1448,daytime,30
-  First tarawih,1 Ramadan 1448,evening,7
-  Khatam,30 Ramadan 1448,daytime,0
-  """
+const usual_events: List<Text> = [
+  "Open house,1 Syawal 1448,daytime,30",
+  "First tarawih,1 Ramadan 1448,evening,7",
+  "Khatam,30 Ramadan 1448,daytime,0",
+]
 
-const projection_sheet = """
-  month,first_day
-  Syaaban 1448,2027-01-09
-  Ramadan 1448,2027-02-08
-  Syawal 1448,2027-03-10
-  """
+const usual_projection: List<Text> = [
+  "Syaaban 1448,2027-01-09",
+  "Ramadan 1448,2027-02-08",
+  "Syawal 1448,2027-03-10",
+]
 
 const no_changes = "Changed notices: none.\n"
 
-// It's noon in Malaysia on 2027-01-09, the first day of Syaaban 1448.
+// It's noon in Malaysia on 2027-01-09, the first day of Syaaban 1448. There's no book yet, but
+// events.csv and projection.csv have the usual rows.
 fn with_tool(scene: fn()) {
   scenarios.run(
     main,
     autostart: false,
-    files: [("events.csv", events_sheet), ("projection.csv", projection_sheet)],
+    files: [
+      ("events.csv", events_sheet(usual_events)),
+      ("projection.csv", projection_sheet(usual_projection)),
+    ],
     () => {
       set_clock("2027-01-09T12:00:00+08:00")
       scene()
@@ -38,16 +40,15 @@ fn set_clock(moment: Str) {
   move_clock((time.parse(moment) else panic("that's a time")) - Clock.now())
 }
 
-fn write_events(rows: [Text]) {
-  write_file("events.csv", "name,date,time,preparation_days\n{rows.join("\n")}")
-}
-
 // Runs a command that has to succeed, and returns what it prints.
 fn output_of(command: Str) -> Text {
   result = run_command(command)
   expect (result.exit_code, result.stderr) == (0, "")
   result.stdout
 }
+
+// Runs a command that has to succeed, to set the scene for a test.
+fn given(command: Str) { _ = output_of(command) }
 
 // Runs a command that has to fail with this message, and leave the book as it was.
 fn expect_refusal(command: Str, message: Str, exit_code: Int = 1) {
@@ -56,12 +57,42 @@ fn expect_refusal(command: Str, message: Str, exit_code: Int = 1) {
   expect read_file("crescent.json") == before
 }
 
+fn saved_book() -> Text { read_file("crescent.json") else panic("it was saved") }
+
+fn events_sheet(rows: [Text]) -> Text { "name,date,time,preparation_days\n{rows.join("\n")}" }
+fn projection_sheet(rows: [Text]) -> Text { "month,first_day\n{rows.join("\n")}" }
+
+fn write_events(rows: [Text]) { write_file("events.csv", events_sheet(rows)) }
+fn write_projection(rows: [Text]) { write_file("projection.csv", projection_sheet(rows)) }
+
+fn load_events(rows: [Text]) {
+  write_events(rows)
+  given("events events.csv")
+}
+
+fn load_projection(rows: [Text]) {
+  write_projection(rows)
+  given("project projection.csv")
+}
+
+fn announce_syaaban() { given("announce Syaaban-1448 2027-01-09") }
+
+fn start_usual_book() {
+  load_events(usual_events)
+  announce_syaaban()
+}
+
+fn start_book_with_raya() {
+  announce_syaaban()
+  load_events(["Raya,1 Syawal 1448,daytime,0"])
+}
+
 test "announcements are kept in order, once each, with Malaysia's date" with scenarios {
   with_tool(() => {
-    _ = output_of("announce Syaaban-1448 2027-01-09")
+    announce_syaaban()
     set_clock("2027-02-07T00:30:00+08:00")
-    _ = output_of("announce 1448-09 2027-02-08 --source 'Keeper of the Seal'")
-    _ = output_of("announce 1448-09 2027-02-08")
+    given("announce 1448-09 2027-02-08 --source 'Keeper of the Seal'")
+    given("announce 1448-09 2027-02-08")
     expect output_of("history") == """
       Entered     Month         Decision               Note
       2027-01-09  Syaaban 1448  starts Sat 2027-01-09
@@ -73,21 +104,21 @@ test "announcements are kept in order, once each, with Malaysia's date" with sce
 
 test "today turns at midnight in Malaysia, and --today stamps no entry" with scenarios {
   with_tool(() => {
-    _ = output_of("announce Syaaban-1448 2027-01-09")
+    announce_syaaban()
     set_clock("2027-02-06T23:59:00+08:00")
     expect output_of("status").contains("the evening of Sat 2027-02-06, for Ramadan 1448.\n\n")
     set_clock("2027-02-07T00:01:00+08:00")
     expect output_of("status").contains("No decision is recorded yet for Ramadan 1448.\n")
 
-    _ = output_of("announce Ramadan-1448 2027-02-08 --today 2030-01-01")
-    _ = output_of("withdraw Ramadan-1448 --reason mistyped --today 2030-01-01")
+    given("announce Ramadan-1448 2027-02-08 --today 2030-01-01")
+    given("withdraw Ramadan-1448 --reason mistyped --today 2030-01-01")
     expect output_of("history").count("\n2027-02-07  Ramadan 1448") == 2
   })
 }
 
 test "a wrong command line records nothing" with scenarios {
   with_tool(() => {
-    _ = output_of("announce Syaaban-1448 2027-01-09")
+    announce_syaaban()
     before = read_file("crescent.json")
     result = run_command(
       each(
@@ -106,7 +137,7 @@ test "a wrong command line records nothing" with scenarios {
 
 test "an announcement that contradicts the history is refused" with scenarios {
   with_tool(() => {
-    _ = output_of("announce Syaaban-1448 2027-01-09")
+    announce_syaaban()
     expect_refusal(
       "announce Ramadan-1448 2027-02-09",
       "Ramadan 1448 can't start on Tue 2027-02-09: months have 29 or 30 days, "
@@ -130,9 +161,9 @@ test "a missing book is reported, and --book names another" with scenarios {
 
 test "a damaged book is never saved over" with scenarios {
   with_tool(() => {
-    _ = output_of("announce Syaaban-1448 2027-01-09")
-    _ = output_of("announce Ramadan-1448 2027-02-08")
-    good = read_file("crescent.json") else panic("it was saved")
+    announce_syaaban()
+    given("announce Ramadan-1448 2027-02-08")
+    good = saved_book()
     damaged = each(
       "",
       good.first_bytes(60),
@@ -151,9 +182,9 @@ test "a damaged book is never saved over" with scenarios {
 
 test "nor is a book whose events or projection were damaged" with scenarios {
   with_tool(() => {
-    _ = output_of("events events.csv")
-    _ = output_of("project projection.csv")
-    good = read_file("crescent.json") else panic("it was saved")
+    load_events(usual_events)
+    load_projection(usual_projection)
+    good = saved_book()
     (damaged, reason) = each(
       (
         good.replace("Khatam", "Open house").replace("30 Ramadan", "1 Syawal"),
@@ -169,9 +200,9 @@ test "nor is a book whose events or projection were damaged" with scenarios {
 
 test "status gives each event's dates, in order" with scenarios {
   with_tool(() => {
-    _ = output_of("events events.csv")
+    load_events(usual_events)
     expect output_of("status").count("no dates until an announcement is recorded") == 3
-    _ = output_of("announce Syaaban-1448 2027-01-09")
+    announce_syaaban()
     expect output_of("status") == """
       Notices:
       - First tarawih (evening of 1 Ramadan 1448)
@@ -206,19 +237,13 @@ test "an event on the last day is listed where it happens" with scenarios {
   )
 
   with_tool(() => {
-    write_file(
-      "events.csv",
-      """
-        name,date,time,preparation_days
-        Khatam,29 Ramadan 1448,daytime,0
-        Bubur,30 Ramadan 1448,daytime,0
-        Tarawih,last Ramadan 1448,evening,0
-        """,
-    )
-
-    _ = output_of("events events.csv")
-    _ = output_of("announce Ramadan-1448 2027-02-08")
-    _ = output_of("announce Syawal-1448 {syawal}")
+    load_events([
+      "Khatam,29 Ramadan 1448,daytime,0",
+      "Bubur,30 Ramadan 1448,daytime,0",
+      "Tarawih,last Ramadan 1448,evening,0",
+    ])
+    given("announce Ramadan-1448 2027-02-08")
+    given("announce Syawal-1448 {syawal}")
     status = output_of("status")
     expect status.lines().filter_map(line => line.strip_prefix("- ")?.cut(' ').0) == order
   })
@@ -226,10 +251,10 @@ test "an event on the last day is listed where it happens" with scenarios {
 
 test "a sheet with a mistake leaves the events as they were" with scenarios {
   with_tool(() => {
-    _ = output_of("events events.csv")
-    write_file("bad.csv", events_sheet.replace("30 Ramadan", "31 Ramadan"))
+    load_events(usual_events)
+    write_events(usual_events.map(row => row.replace("30 Ramadan", "31 Ramadan")))
     expect_refusal(
-      "events bad.csv",
+      "events events.csv",
       "the sheet has a mistake: date: must be a lunar date, such as 27 Rejab 1448 "
         + "or last Ramadan 1448, on line 4",
     )
@@ -238,9 +263,8 @@ test "a sheet with a mistake leaves the events as they were" with scenarios {
 
 test "an announcement prints the notices that it changes, once" with scenarios {
   with_tool(() => {
-    _ = output_of("events events.csv")
-    _ = output_of("announce Syaaban-1448 2027-01-09")
-    _ = output_of("announce Ramadan-1448 2027-02-08")
+    start_usual_book()
+    given("announce Ramadan-1448 2027-02-08")
     set_clock("2027-03-08T20:00:00+08:00")
     outstanding = """
       Next observation: the evening of Tue 2027-04-06, for Zulkaedah 1448.
@@ -272,8 +296,7 @@ test "an announcement prints the notices that it changes, once" with scenarios {
 
 test "a start that only arithmetic settles gets a notice, but isn't final" with scenarios {
   with_tool(() => {
-    _ = output_of("events events.csv")
-    _ = output_of("announce Syaaban-1448 2027-01-09")
+    start_usual_book()
     output = output_of("announce Syawal-1448 2027-03-10")
     expect output.contains(
       "- Start of Ramadan 1448\n"
@@ -290,11 +313,10 @@ test "a start that only arithmetic settles gets a notice, but isn't final" with 
 
 test "a new sheet prints only what differs from the old one" with scenarios {
   with_tool(() => {
-    _ = output_of("announce Syaaban-1448 2027-01-09")
-    _ = output_of("events events.csv")
-    write_file(
-      "events.csv",
-      events_sheet.replace("daytime,30", "daytime,2").replace("30 Ram", "last Ram"),
+    announce_syaaban()
+    load_events(usual_events)
+    write_events(
+      usual_events.map(row => row.replace("daytime,30", "daytime,2").replace("30 Ram", "last Ram"))
     )
     expect output_of("events events.csv") == """
       Changed notices:
@@ -324,7 +346,7 @@ test "a new sheet prints only what differs from the old one" with scenarios {
 
 test "an observation that passes with no decision is pointed out" with scenarios {
   with_tool(() => {
-    _ = output_of("announce Syaaban-1448 2027-01-09")
+    announce_syaaban()
     expect output_of("status --today 2027-02-06").contains("Sat 2027-02-06, for Ramadan 1448.\n\n")
     expect output_of("status --today 2027-02-07").contains(
       "Next observation: the evening of Sun 2027-03-07 or Mon 2027-03-08, for Syawal 1448.\n"
@@ -345,8 +367,7 @@ test "a start that's announced ahead doesn't hide an earlier observation" with s
 
 test "a preparation and a booking are listed until the event's latest date" with scenarios {
   with_tool(() => {
-    _ = output_of("events events.csv")
-    _ = output_of("announce Syaaban-1448 2027-01-09")
+    start_usual_book()
     (today, is_due, is_held) = each(
       ("2027-01-29", false, true),
       ("2027-01-30", true, true),
@@ -362,14 +383,14 @@ test "a preparation and a booking are listed until the event's latest date" with
 
 test "a projection is shown, but settles nothing" with scenarios {
   with_tool(() => {
-    _ = output_of("events events.csv")
+    load_events(usual_events)
     expect output_of("project projection.csv").contains(
       "- First tarawih (evening of 1 Ramadan 1448)\n"
         + "  Not final: no dates until an announcement is recorded.\n"
         + "  Projected for Sun 2027-02-07.\n"
     )
 
-    _ = output_of("announce Syaaban-1448 2027-01-09")
+    announce_syaaban()
     expect output_of("months") == """
       Month         State      First day                         Projected
       Syaaban 1448  final      Sat 2027-01-09                    Sat 2027-01-09
@@ -382,8 +403,8 @@ test "a projection is shown, but settles nothing" with scenarios {
 
 test "the committee may differ from the projection" with scenarios {
   with_tool(() => {
-    _ = output_of("events events.csv")
-    _ = output_of("project projection.csv")
+    load_events(usual_events)
+    load_projection(usual_projection)
     output = output_of("announce Ramadan-1448 2027-02-07")
     expect output.contains("at sunset on Sat 2027-02-06.\n  The projection had Mon 2027-02-08.\n")
     expect output.contains("  Final: the evening of Sat 2027-02-06.\n  Prepare")
@@ -396,9 +417,8 @@ test "the committee may differ from the projection" with scenarios {
 
 test "a withdrawal reopens dates, and the history keeps the mistake" with scenarios {
   with_tool(() => {
-    _ = output_of("events events.csv")
-    _ = output_of("announce Syaaban-1448 2027-01-09")
-    _ = output_of("announce Ramadan-1448 2027-02-07")
+    start_usual_book()
+    given("announce Ramadan-1448 2027-02-07")
     expect output_of("withdraw Ramadan-1448 --reason mistyped").starts_with("""
       Changed notices:
       - Start of Ramadan 1448
@@ -414,7 +434,7 @@ test "a withdrawal reopens dates, and the history keeps the mistake" with scenar
       "withdraw Ramadan-1448 --reason again",
       "Ramadan 1448 has no announcement to withdraw",
     )
-    _ = output_of("announce Ramadan-1448 2027-02-08")
+    given("announce Ramadan-1448 2027-02-08")
     expect output_of("history") == """
       Entered     Month         Decision               Note
       2027-01-09  Syaaban 1448  starts Sat 2027-01-09
@@ -428,8 +448,7 @@ test "a withdrawal reopens dates, and the history keeps the mistake" with scenar
 
 test "withdrawing the only announcement releases no date" with scenarios {
   with_tool(() => {
-    _ = output_of("events events.csv")
-    _ = output_of("announce Syaaban-1448 2027-01-09")
+    start_usual_book()
     output = output_of("withdraw Syaaban-1448 --reason mistyped")
     expect output.count("no dates until") == 3 and not output.contains("Release")
   })
@@ -512,23 +531,23 @@ test "changes prints an announcement's notices again, even after a repeat" with 
 
 test "only a command that has changed notices replaces the kept ones" with scenarios {
   with_tool(() => {
-    _ = output_of("project projection.csv")
+    load_projection(usual_projection)
     expect output_of("changes") == no_changes
 
-    _ = output_of("announce Syaaban-1448 2027-01-09")
+    announce_syaaban()
     kept = output_of("changes")
     expect kept.starts_with(
       "From the announcement of Syaaban 1448.\n\nChanged notices:\n- Start of"
     )
 
     // With no events, another projection is saved, but changes no notice.
-    write_file("projection.csv", projection_sheet.replace("03-10", "03-09"))
+    write_projection(usual_projection.map(row => row.replace("03-10", "03-09")))
     expect output_of("project projection.csv").starts_with(no_changes)
     expect run_command("announce Ramadan-1448 2027-02-09").exit_code == 1
     expect run_command("events projection.csv").exit_code == 1
     expect output_of("changes") == kept
 
-    _ = output_of("withdraw Syaaban-1448 --reason mistyped")
+    given("withdraw Syaaban-1448 --reason mistyped")
     expect output_of("changes") == """
       From the withdrawal of Syaaban 1448.
 
@@ -538,10 +557,9 @@ test "only a command that has changed notices replaces the kept ones" with scena
 
       """
 
-    _ = output_of("events events.csv")
+    load_events(usual_events)
     expect output_of("changes").starts_with("From the events sheet.\n\nChanged notices:\n- First")
-    write_file("projection.csv", projection_sheet)
-    _ = output_of("project projection.csv")
+    load_projection(usual_projection)
     expect output_of("changes").starts_with("From the projection.\n\nChanged notices:\n- Khatam")
   })
 }
@@ -587,7 +605,7 @@ test "removed events release their dates, and changes gives them months later" w
 
   with_tool(() => {
     write_file("crescent.json", older_book)
-    _ = output_of("announce Ramadan-1448 2027-02-08 --today 2027-02-06")
+    given("announce Ramadan-1448 2027-02-08 --today 2027-02-06")
     write_events([
       "Last iftar,last Ramadan 1448,daytime,3",
       "Raya open house,2 Syawal 1448,daytime,30",
@@ -602,8 +620,7 @@ test "removed events release their dates, and changes gives them months later" w
 
 // Replaces the rows `was` with `now`, and returns the lines that release dates.
 fn releases(was: [Text], now: [Text], today: Str = "2027-01-09") -> List<Text> {
-  write_events(was.map(row => "{row},0"))
-  _ = output_of("events events.csv")
+  load_events(was.map(row => "{row},0"))
   write_events(now.map(row => "{row},0"))
   output = output_of("events events.csv --today {today}")
   output.lines().filter_map(line => line.strip_prefix("  Release ").map(dates => "{dates}"))
@@ -611,7 +628,7 @@ fn releases(was: [Text], now: [Text], today: Str = "2027-01-09") -> List<Text> {
 
 test "a removed event keeps the dates of events that are like it" with scenarios {
   with_tool(() => {
-    _ = output_of("announce Ramadan-1448 2027-02-08")
+    given("announce Ramadan-1448 2027-02-08")
     first = "Talk,1 Syawal 1448,daytime"
     second = "Talk,2 Syawal 1448,daytime"
     both_days = "Tue 2027-03-09 and Wed 2027-03-10."
@@ -636,7 +653,7 @@ test "a removed event keeps the dates of events that are like it" with scenarios
 
 test "talks that each move a day later release no date of either" with scenarios {
   with_tool(() => {
-    _ = output_of("announce Ramadan-1448 2027-02-08")
+    given("announce Ramadan-1448 2027-02-08")
     talks = [1, 2, 3].map(day => "Talk,{day} Syawal 1448,daytime")
     expect releases(talks[..2], talks[1..]) == ["Tue 2027-03-09."]
   })
@@ -648,7 +665,7 @@ test "a removed event releases nothing if it had no dates, or all have passed" w
     thirtieth = "Talk,30 Ramadan 1448,daytime"
     expect releases([first], []).is_empty()
 
-    _ = output_of("announce Ramadan-1448 2027-02-08")
+    given("announce Ramadan-1448 2027-02-08")
     expect releases([thirtieth], []) == ["Tue 2027-03-09."]
     expect releases([first], [], today: "2027-03-10") == ["Tue 2027-03-09 and Wed 2027-03-10."]
     expect releases([first], [], today: "2027-03-11").is_empty()
@@ -657,7 +674,7 @@ test "a removed event releases nothing if it had no dates, or all have passed" w
     expect releases([first], ["Talk,2 Syawal 1448,daytime"], today: "2027-03-10")
       == ["Tue 2027-03-09."]
 
-    _ = output_of("announce Syawal-1448 2027-03-09")
+    given("announce Syawal-1448 2027-03-09")
     expect releases([thirtieth], []).is_empty()
     expect releases([first], [thirtieth]) == ["Tue 2027-03-09."]
   })
@@ -668,11 +685,11 @@ test "each evening ends up on its civil day, whatever the committee decides" wit
   lengths = [each(29, 30), each(29, 30)]
   var start = time.Date.of(2027, 12, 29) else panic("that's a date")
   with_tool(() => {
-    var sheet = "name,date,time,preparation_days\n", expected = List<(Text, time.Date?)>()
+    var nights = List<Text>(), expected = List<(Text, time.Date?)>()
     for index, month in ["Zulkaedah 1449", "Zulhijah 1449"] {
-      _ = output_of("announce '{month}' {start}")
+      given("announce '{month}' {start}")
       for day in 1..=30 {
-        sheet.add("Night,{day} {month},evening,0\n")
+        nights.push("Night,{day} {month},evening,0")
         evening = if day <= lengths[index] { start.plus_days(day - 2) } else { none }
         expected.push(("- Night (evening of {day} {month})", evening))
       }
@@ -680,9 +697,8 @@ test "each evening ends up on its civil day, whatever the committee decides" wit
       start = start.plus_days(lengths[index]) else panic("that's a date")
     }
 
-    write_file("nights.csv", sheet)
-    _ = output_of("events nights.csv")
-    _ = output_of("announce Muharam-1450 {start}")
+    load_events(nights)
+    given("announce Muharam-1450 {start}")
     status = output_of("status")
     lines = status.lines()
     for index, (heading, evening) in expected {
@@ -746,8 +762,7 @@ test "two spellings of a run are the same event" with scenarios {
       "Tarawih,1 1448-09 to 30 Ramadhan 1448,evening,7",
     ]
 
-    write_events(rows[..1])
-    _ = output_of("events events.csv")
+    load_events(rows[..1])
     write_events(rows[1..])
     expect output_of("events events.csv").starts_with(no_changes)
     write_events(rows)
@@ -760,8 +775,8 @@ test "two spellings of a run are the same event" with scenarios {
 
 test "a run's notice gives its lengths, its ends and its projected dates" with scenarios {
   with_tool(() => {
-    _ = output_of("project projection.csv")
-    _ = output_of("announce Syaaban-1448 2027-01-09")
+    load_projection(usual_projection)
+    announce_syaaban()
     write_events([
       "Tarawih,1 to last Ramadan 1448,evening,7",
       "Vigil,1 Ramadan 1448 to last Zulkaedah 1448,evening,0",
@@ -784,7 +799,7 @@ test "a run's notice gives its lengths, its ends and its projected dates" with s
 
       """)
 
-    _ = output_of("announce Ramadan-1448 2027-02-08")
+    given("announce Ramadan-1448 2027-02-08")
     expect output_of("announce Syawal-1448 2027-03-09").contains("""
       - Zakat (29 to last Ramadan 1448)
         Final: 1 day.
@@ -799,8 +814,8 @@ test "a run's notice gives its lengths, its ends and its projected dates" with s
 test "runs narrow as Ramadan is announced, and one that's shortened releases what's cut off"
     with scenarios {
   with_tool(() => {
-    _ = output_of("announce Syaaban-1448 2027-01-09")
-    _ = output_of("project projection.csv")
+    announce_syaaban()
+    load_projection(usual_projection)
     write_events([
       "Tarawih,1 to last Ramadan 1448,evening,7",
       "Qiamullail,21 Ramadan 1448 to 30 Ramadan 1448,evening,0",
@@ -985,15 +1000,10 @@ test "runs narrow as Ramadan is announced, and one that's shortened releases wha
 
 test "a later announcement limits a run's length, and can rule out its projection" with scenarios {
   with_tool(() => {
-    _ = output_of("announce Syaaban-1448 2027-01-09")
-    _ = output_of("announce Zulkaedah-1448 2027-04-08")
-    write_file(
-      "projection.csv",
-      "month,first_day\n1448-09,2027-02-07\n1448-10,2027-03-08\n1448-11,2027-04-07\n",
-    )
-    _ = output_of("project projection.csv")
-    write_events(["Talk,1 Syawal 1448,daytime,0", "Talk,2 Syawal 1448,daytime,0"])
-    _ = output_of("events events.csv")
+    announce_syaaban()
+    given("announce Zulkaedah-1448 2027-04-08")
+    load_projection(["1448-09,2027-02-07", "1448-10,2027-03-08", "1448-11,2027-04-07"])
+    load_events(["Talk,1 Syawal 1448,daytime,0", "Talk,2 Syawal 1448,daytime,0"])
     write_events([
       "Talk,2 Syawal 1448,daytime,0",
       "Bazaar,1 Ramadan 1448 to last Syawal 1448,daytime,0",
@@ -1036,9 +1046,8 @@ test "a later announcement limits a run's length, and can rule out its projectio
 test "a run is prepared for until it must have begun, and held until it must have ended"
     with scenarios {
   with_tool(() => {
-    _ = output_of("announce Syaaban-1448 2027-01-09")
-    write_events(["Tarawih,1 to last Ramadan 1448,evening,7"])
-    _ = output_of("events events.csv")
+    announce_syaaban()
+    load_events(["Tarawih,1 to last Ramadan 1448,evening,7"])
     (today, is_due, is_held) = each(
       ("2027-01-29", false, true),
       ("2027-01-30", true, true),
@@ -1056,9 +1065,8 @@ test "a run is prepared for until it must have begun, and held until it must hav
 
 test "a run whose dates only arithmetic settles isn't final, or among the bookings" with scenarios {
   with_tool(() => {
-    write_events(["Tarawih,1 Ramadan 1448 to 1 Syawal 1448,evening,0"])
-    _ = output_of("events events.csv")
-    _ = output_of("announce Syaaban-1448 2027-01-09")
+    load_events(["Tarawih,1 Ramadan 1448 to 1 Syawal 1448,evening,0"])
+    announce_syaaban()
     output = output_of("announce Zulkaedah-1448 2027-04-09")
     expect output.contains("  Not final: 31 evenings.\n")
     expect output.ends_with("two or more dates: none.\n")
@@ -1071,7 +1079,7 @@ test "a run whose dates only arithmetic settles isn't final, or among the bookin
 
 test "a run takes over the dates of the rows that it replaces" with scenarios {
   with_tool(() => {
-    _ = output_of("announce Syaaban-1448 2027-01-09")
+    announce_syaaban()
     nights = List.filled_by(30, index => "Tarawih,{index + 1} Ramadan 1448,evening")
     run = "Tarawih,1 to last Ramadan 1448,evening"
     expect releases(nights, [run]).is_empty()
@@ -1084,14 +1092,11 @@ test "a run takes over the dates of the rows that it replaces" with scenarios {
   })
 }
 
-fn list_ramadan_events() {
-  write_events([
-    "Tarawih,1 to last Ramadan 1448,evening,7",
-    "Nuzul lecture,17 Ramadan 1448,evening,0",
-    "Raya open house,1 Syawal 1448,daytime,30",
-  ])
-  _ = output_of("events events.csv")
-}
+const ramadan_events: List<Text> = [
+  "Tarawih,1 to last Ramadan 1448,evening,7",
+  "Nuzul lecture,17 Ramadan 1448,evening,0",
+  "Raya open house,1 Syawal 1448,daytime,30",
+]
 
 test "Ramadan is announced as not seen, and Syawal as seen" with scenarios {
   syawal_changes = """
@@ -1113,9 +1118,9 @@ test "Ramadan is announced as not seen, and Syawal as seen" with scenarios {
     """
 
   with_tool(() => {
-    _ = output_of("announce Syaaban-1448 2027-01-09")
-    _ = output_of("project projection.csv")
-    list_ramadan_events()
+    announce_syaaban()
+    load_projection(usual_projection)
+    load_events(ramadan_events)
     expect output_of("announce Ramadan-1448 not-seen --today 2027-02-06") == """
       Changed notices:
       - Start of Ramadan 1448
@@ -1196,14 +1201,9 @@ test "Ramadan is announced as not seen, and Syawal as seen" with scenarios {
 
 test "Muharam counts from Zulhijah's announced start, and not its projected one" with scenarios {
   with_tool(() => {
-    _ = output_of("announce Zulhijah-1448 2027-05-07")
-    write_file(
-      "projection.csv",
-      "month,first_day\nZulhijah 1448,2027-05-08\nMuharam 1449,2027-06-06",
-    )
-    _ = output_of("project projection.csv")
-    write_events(["Maal Hijrah,1 Muharam 1449,evening,0"])
-    _ = output_of("events events.csv")
+    given("announce Zulhijah-1448 2027-05-07")
+    load_projection(["Zulhijah 1448,2027-05-08", "Muharam 1449,2027-06-06"])
+    load_events(["Maal Hijrah,1 Muharam 1449,evening,0"])
     expect output_of("announce Muharam-1449 seen --today 2027-06-10") == """
       Changed notices:
       - Start of Muharam 1449
@@ -1231,9 +1231,9 @@ fn nothing_to_count_from(month: Str) -> Text {
 test "a word is refused while the month before has two possible starts, even if one is projected"
     with scenarios {
   with_tool(() => {
-    _ = output_of("announce Syaaban-1448 2027-01-09")
-    list_ramadan_events()
-    if each(false, true) { _ = output_of("project projection.csv") }
+    announce_syaaban()
+    load_events(ramadan_events)
+    if each(false, true) { load_projection(usual_projection) }
     expect_refusal(
       "announce Syawal-1448 {each("seen", "not-seen")} --today 2027-03-08",
       nothing_to_count_from("Ramadan 1448"),
@@ -1243,16 +1243,16 @@ test "a word is refused while the month before has two possible starts, even if 
 
 test "a word can't be a book's first announcement" with scenarios {
   with_tool(() => {
-    _ = output_of(each("events events.csv", "project projection.csv"))
+    given(each("events events.csv", "project projection.csv"))
     expect_refusal("announce Ramadan-1448 not-seen", nothing_to_count_from("Syaaban 1448"))
   })
 }
 
 test "a word is refused if its date contradicts a later announcement" with scenarios {
   with_tool(() => {
-    _ = output_of("announce Syaaban-1448 2027-01-09")
-    _ = output_of("announce Syawal-1448 2027-03-10")
-    list_ramadan_events()
+    announce_syaaban()
+    given("announce Syawal-1448 2027-03-10")
+    load_events(ramadan_events)
     expect_refusal(
       "announce Ramadan-1448 seen --today 2027-03-11",
       "Ramadan 1448 can't start on Sun 2027-02-07: months have 29 or 30 days, "
@@ -1264,9 +1264,9 @@ test "a word is refused if its date contradicts a later announcement" with scena
 test "a word counts from a start that only arithmetic settles, which stays not final"
     with scenarios {
   with_tool(() => {
-    _ = output_of("announce Syaaban-1448 2027-01-09")
-    _ = output_of("announce Zulkaedah-1448 2027-04-09")
-    _ = output_of("announce Syawal-1448 not-seen")
+    announce_syaaban()
+    given("announce Zulkaedah-1448 2027-04-09")
+    given("announce Syawal-1448 not-seen")
     expect output_of("months").contains(
       "Ramadan 1448    not final  Mon 2027-02-08\nSyawal 1448     final      Wed 2027-03-10\n"
     )
@@ -1275,18 +1275,18 @@ test "a word counts from a start that only arithmetic settles, which stays not f
 
 test "a word keeps its date when the month before is corrected" with scenarios {
   with_tool(() => {
-    _ = output_of("announce Syaaban-1448 2027-01-09")
-    _ = output_of("announce Ramadan-1448 not-seen")
-    _ = output_of("withdraw Syaaban-1448 --reason mistyped")
+    announce_syaaban()
+    given("announce Ramadan-1448 not-seen")
+    given("withdraw Syaaban-1448 --reason mistyped")
     expect_refusal("announce Ramadan-1448 not-seen", nothing_to_count_from("Syaaban 1448"))
-    _ = output_of("announce Syaaban-1448 2027-01-10")
+    given("announce Syaaban-1448 2027-01-10")
     expect output_of("months").contains("Ramadan 1448  final  Mon 2027-02-08\n")
   })
 }
 
 test "a word is refused past the ends of both calendars" with scenarios {
   with_tool(() => {
-    _ = output_of("announce 0001-01 9999-12-02")
+    given("announce 0001-01 9999-12-02")
     expect_refusal("announce 0001-01 seen", nothing_to_count_from("Zulhijah 0"))
     expect_refusal("announce 0001-02 not-seen", "Safar 1 can't start after the year 9999")
     expect output_of("announce 0001-02 seen").contains("Final: Fri 9999-12-31,")
@@ -1302,12 +1302,6 @@ test "the help gives the words, and so does the message for anything else" with 
       exit_code: 2,
     )
   })
-}
-
-fn start_book_with_raya() {
-  _ = output_of("announce Syaaban-1448 2027-01-09")
-  write_events(["Raya,1 Syawal 1448,daytime,0"])
-  _ = output_of("events events.csv")
 }
 
 test "a sheet is refused if ditto marks join two of its rows" with scenarios {
@@ -1404,8 +1398,8 @@ test "a withdrawal says to check the next month, if that's announced" with scena
 
   with_tool(() => {
     start_book_with_raya()
-    _ = output_of("announce Ramadan-1448 seen")
-    _ = output_of("announce Syawal-1448 {each("not-seen", "2027-03-09")}")
+    given("announce Ramadan-1448 seen")
+    given("announce Syawal-1448 {each("not-seen", "2027-03-09")}")
     expect output_of("withdraw Ramadan-1448 --reason 'It was not seen' --today 2027-03-08")
       == "{changed}\n{outstanding}"
     expect output_of("changes") == "From the withdrawal of Ramadan 1448.\n\n{changed}"
@@ -1417,13 +1411,12 @@ test "a withdrawal says to check the next month, if that's announced" with scena
 
 test "a moved event keeps its dates when its name gains a space that can't be seen" with scenarios {
   with_tool(() => {
-    _ = output_of("announce Syaaban-1448 2027-01-09")
-    write_events([
+    announce_syaaban()
+    load_events([
       "Raya,1 Syawal 1448,daytime,0",
       "Open house,10 Syawal 1448,daytime,0",
       "Talk,20 Syawal 1448,daytime,0",
     ])
-    _ = output_of("events events.csv")
     write_events([
       "Raya\u{a0},2 Syawal 1448,daytime,0",
       "Open\u{200b}house,9 Syawal 1448,daytime,0",
@@ -1476,21 +1469,16 @@ test "a projection that's loaded late points out a start that it disagrees with"
     """
 
   with_tool(() => {
-    write_file("projection.csv", "month,first_day\nRejab 1448,2026-12-11\n")
-    _ = output_of("project projection.csv")
-    _ = output_of("announce Rejab-1448 2026-12-10")
+    load_projection(["Rejab 1448,2026-12-11"])
+    given("announce Rejab-1448 2026-12-10")
     start_book_with_raya()
-    _ = output_of("announce Ramadan-1448 2027-02-07")
-    write_file(
-      "projection.csv",
-      """
-        month,first_day
-        Rejab 1448,2026-12-11
-        Syaaban 1448,2027-01-09
-        Ramadan 1448,2027-02-08
-        Syawal 1448,2027-03-09
-        """,
-    )
+    given("announce Ramadan-1448 2027-02-07")
+    write_projection([
+      "Rejab 1448,2026-12-11",
+      "Syaaban 1448,2027-01-09",
+      "Ramadan 1448,2027-02-08",
+      "Syawal 1448,2027-03-09",
+    ])
     expect output_of("project projection.csv --today 2027-02-10") == """
       {changed}
       Next observation: the evening of Sun 2027-03-07, for Syawal 1448.
@@ -1629,7 +1617,7 @@ fn expect_as_modeled(today: Today, steps: [Step]) {
 
   with_tool(() => {
     write_file("events.csv", expected.events_sheet())
-    _ = output_of("events events.csv")
+    given("events events.csv")
     var kept = "From the events sheet.\n\n{expected.changes_since(Model { today })}"
     for step in steps {
       before = copy expected
@@ -1722,10 +1710,10 @@ test "words leave the same book as their dates, and print the same" (
 ) with scenarios {
   set_time_limit(120s)
   with_tool(() => {
-    list_ramadan_events()
-    _ = output_of("project projection.csv")
-    _ = output_of("announce Syaaban-1448 2027-01-09")
-    write_file("dates.json", read_file("crescent.json") else panic("it was saved"))
+    load_events(ramadan_events)
+    load_projection(usual_projection)
+    announce_syaaban()
+    write_file("dates.json", saved_book())
     var start = time.Date.of(2027, 1, 9) else panic("that's a date")
     for index, is_seen in sightings {
       (word, days) = if is_seen { ("seen", 29) } else { ("not-seen", 30) }
@@ -1749,7 +1737,7 @@ test "it agrees as one sheet replaces another" (
   set_time_limit(120s)
   var expected = Model { today }
   with_tool(() => {
-    _ = output_of(take_step(edit expected, :announce(announced.0, announced.1)).0)
+    given(take_step(edit expected, :announce(announced.0, announced.1)).0)
     for listed in [was, now] {
       before = copy expected
       expected.events = Map()
@@ -1763,13 +1751,8 @@ test "it agrees as one sheet replaces another" (
 
 test "dates at the ends of both calendars are reported" with scenarios {
   with_tool(() => {
-    write_file(
-      "ends.csv",
-      "name,date,time,preparation_days\nA,1 0001-01,evening,3652424\nZ,last 9999-12,daytime,1\n",
-    )
-
-    _ = output_of("events ends.csv")
-    _ = output_of("announce {each("0001-01", "9999-12")} {each("0000-01-01", "9999-12-31")}")
+    load_events(["A,1 0001-01,evening,3652424", "Z,last 9999-12,daytime,1"])
+    given("announce {each("0001-01", "9999-12")} {each("0000-01-01", "9999-12-31")}")
     expect output_of("status --today {each("0000-01-01", "9999-12-31")}")
       .contains("Prepare from a day before the year 0.")
   })
@@ -1791,15 +1774,15 @@ test "two commands at once act as if one ran after the other" (first: Writer, se
     with scenarios {
   set_time_limit(120s)
   with_tool(() => {
-    _ = output_of("announce Syaaban-1448 2027-01-09")
+    announce_syaaban()
     check_concurrent(first.arguments, second.arguments, reads: readers)
   })
 }
 
 test "a word counts from the book as it is when its turn comes" with scenarios {
   with_tool(() => {
-    _ = output_of("announce Syaaban-1448 2027-01-09")
-    _ = output_of("announce Ramadan-1448 2027-02-08")
+    announce_syaaban()
+    given("announce Ramadan-1448 2027-02-08")
     check_concurrent(
       "announce Syawal-1448 seen",
       "withdraw Ramadan-1448 --reason mistyped",
@@ -1828,7 +1811,7 @@ test "whatever fails, the book is the old one or the new one" with scenarios {
   set_time_limit(120s)
   writer = each(Writer.all)
   with_tool(() => {
-    _ = output_of("announce Syaaban-1448 2027-01-09")
+    announce_syaaban()
     check_all_or_nothing(writer.arguments, reads: readers)
   })
 }
