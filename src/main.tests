@@ -150,15 +150,6 @@ test "an announcement that contradicts the history is refused" with scenarios {
   })
 }
 
-test "a missing book is reported, and --book names another" with scenarios {
-  with_tool(() => {
-    expect output_of("--book other.json announce 1448-08 2027-01-09")
-      .starts_with("Started a new book.")
-    expect output_of("history --book other.json").contains("Syaaban 1448")
-    expect_refusal(each("history", "changes"), no_book_at("crescent.json"), exit_code: 2)
-  })
-}
-
 test "a damaged book is never saved over" with scenarios {
   with_tool(() => {
     announce_syaaban()
@@ -1504,37 +1495,49 @@ fn no_book_at(file: Str, is_word: Bool = false) -> Text {
     }
 }
 
-test "in the wrong folder, a word or a withdrawal says that there's no book" with scenarios {
+test "--book names another book, and the usual one isn't started" with scenarios {
   with_tool(() => {
-    expect_refusal(
-      "announce Ramadan-1448 seen --today 2027-02-06",
-      no_book_at("crescent.json", is_word: true),
-      exit_code: 2,
-    )
-    expect_refusal("withdraw Ramadan-1448 --reason slip", no_book_at("crescent.json"), exit_code: 2)
+    expect output_of("--book other.json announce 1448-08 2027-01-09")
+      .starts_with("Started a new book.")
+    expect output_of("history --book other.json").contains("Syaaban 1448")
+    expect read_file("crescent.json") is none
   })
 }
 
-table Request | arguments: Str                        | starts_book: Bool {
-  project     | "project projection.csv"              | true
-  events      | "events events.csv"                   | true
-  by_date     | "announce Ramadan-1448 2027-02-08"    | true
-  seen        | "announce Ramadan-1448 seen"          | false
-  not_seen    | "announce Ramadan-1448 not-seen"      | false
-  withdraw    | "withdraw Ramadan-1448 --reason slip" | false
-  status      | "status"                              | false
-  changes     | "changes"                             | false
-  months      | "months"                              | false
-  history     | "history"                             | false
+table Request | arguments: Str                            | saves: Bool | starts_book: Bool {
+  project     | "project projection.csv"                  | true        | true
+  events      | "events events.csv"                       | true        | true
+  short_month | "announce Ramadan-1448 2027-02-07"        | true        | true
+  long_month  | "announce Ramadan-1448 2027-02-08"        | true        | true
+  later_month | "announce Syawal-1448 2027-03-10"         | true        | true
+  seen        | "announce Ramadan-1448 seen"              | true        | false
+  not_seen    | "announce Ramadan-1448 not-seen"          | true        | false
+  withdraw    | "withdraw Syaaban-1448 --reason mistyped" | true        | false
+  status      | "status"                                  | false       | false
+  changes     | "changes"                                 | false       | false
+  months      | "months"                                  | false       | false
+  history     | "history"                                 | false       | false
 }
+
+const writers: List<Text> =
+  Request.all.filter(request => request.saves).map(request => "{request.arguments}")
+
+const readers: List<Text> =
+  Request.all.filter(request => not request.saves).map(request => "{request.arguments}")
 
 test "with no book, any command either says that it started one, or that none was found"
     with scenarios {
   request = each(Request.all)
+  today = each("", "--today 2027-02-06")
   with_tool(() => {
+    // A book by another name is never taken for the missing one.
+    if each(false, true) {
+      given("announce Syaaban-1448 2027-01-09 --book neighbor.json")
+    }
+
     for file in ["crescent.json", "other.json", "nowhere/book.json", "events.csv/book.json"] {
       option = if file == "crescent.json" { "" } else { "--book {file}" }
-      result = run_command("{request.arguments} {option}")
+      result = run_command("{request.arguments} {option} {today}")
       if not request.starts_book {
         stderr = "crescent: {no_book_at(file, is_word: request is :seen | :not_seen)}\n"
         expect result == CommandResult { exit_code: 2, stderr }
@@ -1758,24 +1761,11 @@ test "dates at the ends of both calendars are reported" with scenarios {
   })
 }
 
-table Writer  | arguments: Str {
-  projection  | "project projection.csv"
-  new_events  | "events events.csv"
-  withdrawal  | "withdraw Syaaban-1448 --reason mistyped"
-  short_month | "announce Ramadan-1448 2027-02-07"
-  long_month  | "announce Ramadan-1448 2027-02-08"
-  later_month | "announce Syawal-1448 2027-03-10"
-  not_seen    | "announce Ramadan-1448 not-seen"
-}
-
-const readers: List<Text> = ["history", "status", "months", "changes"]
-
-test "two commands at once act as if one ran after the other" (first: Writer, second: Writer)
-    with scenarios {
+test "two commands at once act as if one ran after the other" with scenarios {
   set_time_limit(120s)
   with_tool(() => {
     announce_syaaban()
-    check_concurrent(first.arguments, second.arguments, reads: readers)
+    check_concurrent(each(writers), each(writers), reads: readers)
   })
 }
 
@@ -1809,9 +1799,9 @@ test "a command that needs the book may come as another starts it" with scenario
 
 test "whatever fails, the book is the old one or the new one" with scenarios {
   set_time_limit(120s)
-  writer = each(Writer.all)
+  writer = each(writers)
   with_tool(() => {
     announce_syaaban()
-    check_all_or_nothing(writer.arguments, reads: readers)
+    check_all_or_nothing(writer, reads: readers)
   })
 }
