@@ -3,7 +3,6 @@ import server/scenarios {
   CommandResult, check_all_or_nothing, check_concurrent, move_clock, read_file, run_command,
   write_file,
 }
-import ./model { AnnouncedMonth, Model, ModelEvent, Preparation, Slip, Today }
 
 const usual_events: List<Text> = [
   "Open house,1 Syawal 1448,daytime,30",
@@ -17,11 +16,11 @@ const usual_projection: List<Text> = [
   "Syawal 1448,2027-03-10",
 ]
 
-const no_changes = "Changed notices: none.\n"
+pub const no_changes = "Changed notices: none.\n"
 
 // It's noon in Malaysia on 2027-01-09, the first day of Syaaban 1448. There's no book yet, but
 // events.csv and projection.csv have the usual rows.
-fn with_tool(scene: fn()) {
+pub fn with_tool(scene: fn()) {
   scenarios.run(
     main,
     autostart: false,
@@ -41,14 +40,14 @@ fn set_clock(moment: Str) {
 }
 
 // Runs a command that has to succeed, and returns what it prints.
-fn output_of(command: Str) -> Text {
+pub fn output_of(command: Str) -> Text {
   result = run_command(command)
   expect (result.exit_code, result.stderr) == (0, "")
   result.stdout
 }
 
 // Runs a command that has to succeed, to set the scene for a test.
-fn given(command: Str) { _ = output_of(command) }
+pub fn given(command: Str) { _ = output_of(command) }
 
 // Runs a command that has to fail with this message, and leave the book as it was.
 fn expect_refusal(command: Str, message: Str, exit_code: Int = 1) {
@@ -1549,161 +1548,6 @@ test "with no book, any command either says that it started one, or that none wa
   })
 }
 
-type Step =
-  | announce(AnnouncedMonth, Slip)
-  | announce_word(AnnouncedMonth, is_seen: Bool)
-  | withdraw(AnnouncedMonth)
-  | project(Slip, left_out: List<AnnouncedMonth>)
-  | set_event(ModelEvent, Preparation?)
-  | look_on(Today)
-
-type Steps = List<Step> where it.size <= 10
-
-// Takes the step in the model, and returns its command line, and whether that should succeed.
-fn take_step(edit expected: Model, step: Step) -> (Text, Bool) {
-  match step {
-    :announce(month, slip) => {
-      day = model.start_near(month, slip)
-      ("announce '{model.month_name(month)}' {model.date(day)}", expected.announce(month, day))
-    }
-    :announce_word(month, is_seen) => (
-      "announce '{model.month_name(month)}' {if is_seen { "seen" } else { "not-seen" }}",
-      expected.day_for_word(month, is_seen) is some(day) and expected.announce(month, day),
-    )
-    :withdraw(month) =>
-      ("withdraw '{model.month_name(month)}' --reason slip", expected.withdraw(month))
-    :project(slip, left_out) => {
-      expected.projected = Map()
-      for month in 1..=6 {
-        if not left_out.any(other => other == month) {
-          expected.projected[month] = model.start_near(month, slip)
-        }
-      }
-
-      write_file("projection.csv", expected.projection_sheet())
-      ("project projection.csv", true)
-    }
-    :set_event(event, preparation) => {
-      match preparation {
-        some(days) => expected.events[event] = days
-        none => _ = expected.events.swap_remove(event)
-      }
-
-      write_file("events.csv", expected.events_sheet())
-      ("events events.csv", true)
-    }
-    :look_on(today) => {
-      // The sheet hasn't changed, so this reports only what's outstanding on the new day.
-      expected.today = today
-      ("events events.csv", true)
-    }
-  }
-}
-
-fn cause_of(step: Step) -> Text {
-  match step {
-    :announce(month, _) | :announce_word(month, _) =>
-      "the announcement of {model.month_name(month)}"
-    :withdraw(month) => "the withdrawal of {model.month_name(month)}"
-    :project(_, _) => "the projection"
-    :set_event(_, _) | :look_on(_) => "the events sheet"
-  }
-}
-
-// Starts with an event of every kind in every month, and some runs, and compares each byte that's
-// printed.
-fn expect_as_modeled(today: Today, steps: [Step]) {
-  var expected = Model { today }
-  for index, event in model.every_event(:talk) + model.some_runs(:feast) {
-    expected.events[event] = [0, 1, 20][index % 3]
-  }
-
-  with_tool(() => {
-    write_file("events.csv", expected.events_sheet())
-    given("events events.csv")
-    var kept = "From the events sheet.\n\n{expected.changes_since(Model { today })}"
-    for step in steps {
-      before = copy expected
-      (command, is_accepted) = take_step(edit expected, step)
-      as_of = "--today {model.date(expected.today)}"
-      if is_accepted {
-        expect output_of("{command} {as_of}") == expected.report_since(before)
-        changes = expected.changes_since(before)
-        if changes != no_changes { kept = "From {cause_of(step)}.\n\n{changes}" }
-      } else {
-        result = run_command(command)
-        expect (result.exit_code, result.stdout) == (1, "")
-      }
-
-      expect output_of("status {as_of}") == expected.status()
-      expect output_of("months") == expected.months()
-      expect output_of("changes {as_of}") == kept
-    }
-  })
-}
-
-test "all that's printed agrees with the model" (today: Today, steps: Steps) with scenarios {
-  set_time_limit(120s)
-  expect_as_modeled(today, steps)
-}
-
-// Generated steps seldom fill a gap between two announcements, or take one back.
-test "it agrees as a gap between announcements is filled and opened again" with scenarios {
-  set_time_limit(120s)
-  expect_as_modeled(100, [
-    :announce(2, 0),
-    :announce(5, each(-1, 0, 1)),
-    :project(0, left_out: [4]),
-    :announce(3, each(0, 1)),
-    :look_on(150),
-    :withdraw(5),
-    :withdraw(2),
-    :withdraw(3),
-  ])
-}
-
-// Nor do they often give a word for the month after one that's settled.
-test "it agrees as words fill a gap, in any order" with scenarios {
-  set_time_limit(120s)
-  is_seen = each(true, false)
-  expect_as_modeled(100, [
-    :project(0, left_out: []),
-    :announce(2, 0),
-    :announce(5, each(-1, 0, 1)),
-    :announce_word(4, is_seen),
-    :announce_word(3, is_seen),
-    :announce_word(4, is_seen),
-    :announce_word(5, is_seen),
-    :withdraw(2),
-  ])
-}
-
-// Nor do they often withdraw a month from among its neighbors. If all the months are short, one
-// that's withdrawn may stay certain. Month 5 is in the next year.
-test "it agrees as any month is withdrawn, whichever others are announced" with scenarios {
-  set_time_limit(120s)
-  is_seen = each(true, false)
-  expect_as_modeled(100, [
-    :announce(2, 0),
-    :announce_word(3, is_seen: true),
-    :announce_word(4, is_seen),
-    :announce_word(5, is_seen: true),
-    :withdraw(each(2, 3, 4, 5)),
-    :withdraw(each(2, 3, 4, 5)),
-  ])
-}
-
-// Month 3 isn't announced, though only one start is left for it.
-test "it agrees as one projection replaces another, after the announcements" with scenarios {
-  set_time_limit(120s)
-  expect_as_modeled(100, [
-    :announce(2, 0),
-    :announce(4, 1),
-    :project(each(-1, 0, 1), left_out: []),
-    :project(each(-1, 0, 1), left_out: [each(2, 5)]),
-  ])
-}
-
 // Whether the crescent was seen, for each month from Ramadan 1448 on.
 type Sightings = List<Bool> where it.size <= 13
 
@@ -1726,28 +1570,6 @@ test "words leave the same book as their dates, and print the same" (
       expect output_of("announce {month} {word} {options}")
         == output_of("announce {month} {start} {options} --book dates.json")
       expect read_file("crescent.json") == read_file("dates.json")
-    }
-  })
-}
-
-// A step changes one event at a time, so it never moves or renames one.
-test "it agrees as one sheet replaces another" (
-  today: Today,
-  announced: (AnnouncedMonth, Slip),
-  was: List<ModelEvent>,
-  now: List<ModelEvent>,
-) with scenarios {
-  set_time_limit(120s)
-  var expected = Model { today }
-  with_tool(() => {
-    given(take_step(edit expected, :announce(announced.0, announced.1)).0)
-    for listed in [was, now] {
-      before = copy expected
-      expected.events = Map()
-      for event in listed { expected.events[event] = 0 }
-      write_file("events.csv", expected.events_sheet())
-      expect output_of("events events.csv --today {model.date(today)}")
-        == expected.report_since(before)
     }
   })
 }
