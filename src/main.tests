@@ -1,16 +1,13 @@
 // These tests run the real main on a simulated machine.
-import server/scenarios {
-  CommandResult, check_all_or_nothing, check_concurrent, move_clock, read_file, run_command,
-  write_file,
-}
+import server/scenarios { CommandResult, move_clock, read_file, run_command, write_file }
 
-const usual_events: List<Text> = [
+pub const usual_events: List<Text> = [
   "Open house,1 Syawal 1448,daytime,30",
   "First tarawih,1 Ramadan 1448,evening,7",
   "Khatam,30 Ramadan 1448,daytime,0",
 ]
 
-const usual_projection: List<Text> = [
+pub const usual_projection: List<Text> = [
   "Syaaban 1448,2027-01-09",
   "Ramadan 1448,2027-02-08",
   "Syawal 1448,2027-03-10",
@@ -50,13 +47,13 @@ pub fn output_of(command: Str) -> Text {
 pub fn given(command: Str) { _ = output_of(command) }
 
 // Runs a command that has to fail with this message, and leave the book as it was.
-fn expect_refusal(command: Str, message: Str, exit_code: Int = 1) {
+pub fn expect_refusal(command: Str, message: Str, exit_code: Int = 1) {
   before = read_file("crescent.json")
   expect run_command(command) == CommandResult { exit_code, stderr: "crescent: {message}\n" }
   expect read_file("crescent.json") == before
 }
 
-fn saved_book() -> Text { read_file("crescent.json") else panic("it was saved") }
+pub fn saved_book() -> Text { read_file("crescent.json") else panic("it was saved") }
 
 fn events_sheet(rows: [Text]) -> Text { "name,date,time,preparation_days\n{rows.join("\n")}" }
 fn projection_sheet(rows: [Text]) -> Text { "month,first_day\n{rows.join("\n")}" }
@@ -64,17 +61,17 @@ fn projection_sheet(rows: [Text]) -> Text { "month,first_day\n{rows.join("\n")}"
 fn write_events(rows: [Text]) { write_file("events.csv", events_sheet(rows)) }
 fn write_projection(rows: [Text]) { write_file("projection.csv", projection_sheet(rows)) }
 
-fn load_events(rows: [Text]) {
+pub fn load_events(rows: [Text]) {
   write_events(rows)
   given("events events.csv")
 }
 
-fn load_projection(rows: [Text]) {
+pub fn load_projection(rows: [Text]) {
   write_projection(rows)
   given("project projection.csv")
 }
 
-fn announce_syaaban() { given("announce Syaaban-1448 2027-01-09") }
+pub fn announce_syaaban() { given("announce Syaaban-1448 2027-01-09") }
 
 fn start_usual_book() {
   load_events(usual_events)
@@ -146,45 +143,6 @@ test "an announcement that contradicts the history is refused" with scenarios {
       "announce Syaaban-1448 2027-01-10",
       "Syaaban 1448 is already announced to start on Sat 2027-01-09. If that's wrong, withdraw it first",
     )
-  })
-}
-
-test "a damaged book is never saved over" with scenarios {
-  with_tool(() => {
-    announce_syaaban()
-    given("announce Ramadan-1448 2027-02-08")
-    good = saved_book()
-    damaged = each(
-      "",
-      good.first_bytes(60),
-      good.replace("02-08", "02-18"),
-      good.replace("02-08", "01-09").replace("Ramadan", "Syaaban"),
-      good.replace("Start of", `\u001b[2J`),
-    )
-
-    write_file("crescent.json", damaged)
-    result = run_command("announce Syawal-1448 2027-03-10")
-    expect result.exit_code == 2 and result.stderr.starts_with("crescent: the book is damaged: ")
-    expect run_command("status") == result and run_command("changes") == result
-    expect read_file("crescent.json") == damaged
-  })
-}
-
-test "nor is a book whose events or projection were damaged" with scenarios {
-  with_tool(() => {
-    load_events(usual_events)
-    load_projection(usual_projection)
-    good = saved_book()
-    (damaged, reason) = each(
-      (
-        good.replace("Khatam", "Open house").replace("30 Ramadan", "1 Syawal"),
-        "Open house (1 Syawal 1448) is listed twice",
-      ),
-      (good.replace("Syaaban", "Ramadan"), "Ramadan 1448 is listed twice"),
-    )
-
-    write_file("crescent.json", damaged)
-    expect_refusal("announce 1448-08 2027-01-09", "the book is damaged: {reason}", exit_code: 2)
   })
 }
 
@@ -1485,69 +1443,6 @@ test "a projection that's loaded late points out a start that it disagrees with"
   })
 }
 
-fn no_book_at(file: Str, is_word: Bool = false) -> Text {
-  "no book was found at {file}. Run this in the book's folder, or name the book with --book"
-    + if is_word {
-      ". If you have none yet, a new book's first announcement needs a date"
-    } else {
-      ""
-    }
-}
-
-test "--book names another book, and the usual one isn't started" with scenarios {
-  with_tool(() => {
-    expect output_of("--book other.json announce 1448-08 2027-01-09")
-      .starts_with("Started a new book.")
-    expect output_of("history --book other.json").contains("Syaaban 1448")
-    expect read_file("crescent.json") is none
-  })
-}
-
-table Request | arguments: Str                            | saves: Bool | starts_book: Bool {
-  project     | "project projection.csv"                  | true        | true
-  events      | "events events.csv"                       | true        | true
-  short_month | "announce Ramadan-1448 2027-02-07"        | true        | true
-  long_month  | "announce Ramadan-1448 2027-02-08"        | true        | true
-  later_month | "announce Syawal-1448 2027-03-10"         | true        | true
-  seen        | "announce Ramadan-1448 seen"              | true        | false
-  not_seen    | "announce Ramadan-1448 not-seen"          | true        | false
-  withdraw    | "withdraw Syaaban-1448 --reason mistyped" | true        | false
-  status      | "status"                                  | false       | false
-  changes     | "changes"                                 | false       | false
-  months      | "months"                                  | false       | false
-  history     | "history"                                 | false       | false
-}
-
-const writers: List<Text> =
-  Request.all.filter(request => request.saves).map(request => "{request.arguments}")
-
-const readers: List<Text> =
-  Request.all.filter(request => not request.saves).map(request => "{request.arguments}")
-
-test "with no book, any command either says that it started one, or that none was found"
-    with scenarios {
-  request = each(Request.all)
-  today = each("", "--today 2027-02-06")
-  with_tool(() => {
-    // A book by another name is never taken for the missing one.
-    if each(false, true) {
-      given("announce Syaaban-1448 2027-01-09 --book neighbor.json")
-    }
-
-    for file in ["crescent.json", "other.json", "nowhere/book.json", "events.csv/book.json"] {
-      option = if file == "crescent.json" { "" } else { "--book {file}" }
-      result = run_command("{request.arguments} {option} {today}")
-      if not request.starts_book {
-        stderr = "crescent: {no_book_at(file, is_word: request is :seen | :not_seen)}\n"
-        expect result == CommandResult { exit_code: 2, stderr }
-        expect read_file("{file}") is none
-      } else if not file.has('/') {
-        expect result.exit_code == 0 and result.stdout.starts_with("Started a new book.\n")
-      }
-    }
-  })
-}
-
 // Whether the crescent was seen, for each month from Ramadan 1448 on.
 type Sightings = List<Bool> where it.size <= 13
 
@@ -1580,50 +1475,5 @@ test "dates at the ends of both calendars are reported" with scenarios {
     given("announce {each("0001-01", "9999-12")} {each("0000-01-01", "9999-12-31")}")
     expect output_of("status --today {each("0000-01-01", "9999-12-31")}")
       .contains("Prepare from a day before the year 0.")
-  })
-}
-
-test "two commands at once act as if one ran after the other" with scenarios {
-  set_time_limit(120s)
-  with_tool(() => {
-    announce_syaaban()
-    check_concurrent(each(writers), each(writers), reads: readers)
-  })
-}
-
-test "a word counts from the book as it is when its turn comes" with scenarios {
-  with_tool(() => {
-    announce_syaaban()
-    given("announce Ramadan-1448 2027-02-08")
-    check_concurrent(
-      "announce Syawal-1448 seen",
-      "withdraw Ramadan-1448 --reason mistyped",
-      reads: readers,
-    )
-  })
-}
-
-test "two commands may both try to start the book" with scenarios {
-  with_tool(
-    () => check_concurrent("announce Syaaban-1448 2027-01-09", "events events.csv", reads: readers)
-  )
-}
-
-test "a command that needs the book may come as another starts it" with scenarios {
-  with_tool(
-    () => check_concurrent(
-      "announce Syaaban-1448 2027-01-09",
-      each("announce Ramadan-1448 seen", "withdraw Syaaban-1448 --reason mistyped"),
-      reads: readers,
-    )
-  )
-}
-
-test "whatever fails, the book is the old one or the new one" with scenarios {
-  set_time_limit(120s)
-  writer = each(writers)
-  with_tool(() => {
-    announce_syaaban()
-    check_all_or_nothing(writer, reads: readers)
   })
 }
