@@ -32,7 +32,7 @@ pub fn with_tool(scene: fn()) {
   )
 }
 
-fn set_clock(moment: Str) {
+pub fn set_clock(moment: Str) {
   move_clock((time.parse(moment) else panic("that's a time")) - Clock.now())
 }
 
@@ -73,29 +73,14 @@ pub fn load_projection(rows: [Text]) {
 
 pub fn announce_syaaban() { given("announce Syaaban-1448 2027-01-09") }
 
-fn start_usual_book() {
+pub fn start_usual_book() {
   load_events(usual_events)
   announce_syaaban()
 }
 
-fn start_book_with_raya() {
+pub fn start_book_with_raya() {
   announce_syaaban()
   load_events(["Raya,1 Syawal 1448,daytime,0"])
-}
-
-test "announcements are kept in order, once each, with Malaysia's date" with scenarios {
-  with_tool(() => {
-    announce_syaaban()
-    set_clock("2027-02-07T00:30:00+08:00")
-    given("announce 1448-09 2027-02-08 --source 'Keeper of the Seal'")
-    given("announce 1448-09 2027-02-08")
-    expect output_of("history") == """
-      Entered     Month         Decision               Note
-      2027-01-09  Syaaban 1448  starts Sat 2027-01-09
-      2027-02-07  Ramadan 1448  starts Mon 2027-02-08  Keeper of the Seal
-
-      """
-  })
 }
 
 test "today turns at midnight in Malaysia, and --today stamps no entry" with scenarios {
@@ -128,21 +113,6 @@ test "a wrong command line records nothing" with scenarios {
 
     expect (result.exit_code, result.stdout) == (2, "")
     expect read_file("crescent.json") == before
-  })
-}
-
-test "an announcement that contradicts the history is refused" with scenarios {
-  with_tool(() => {
-    announce_syaaban()
-    expect_refusal(
-      "announce Ramadan-1448 2027-02-09",
-      "Ramadan 1448 can't start on Tue 2027-02-09: months have 29 or 30 days, "
-        + "so the other starts allow only Sun 2027-02-07 or Mon 2027-02-08",
-    )
-    expect_refusal(
-      "announce Syaaban-1448 2027-01-10",
-      "Syaaban 1448 is already announced to start on Sat 2027-01-09. If that's wrong, withdraw it first",
-    )
   })
 }
 
@@ -206,56 +176,6 @@ test "a sheet with a mistake leaves the events as they were" with scenarios {
       "the sheet has a mistake: date: must be a lunar date, such as 27 Rejab 1448 "
         + "or last Ramadan 1448, on line 4",
     )
-  })
-}
-
-test "an announcement prints the notices that it changes, once" with scenarios {
-  with_tool(() => {
-    start_usual_book()
-    given("announce Ramadan-1448 2027-02-08")
-    set_clock("2027-03-08T20:00:00+08:00")
-    outstanding = """
-      Next observation: the evening of Tue 2027-04-06, for Zulkaedah 1448.
-
-      Preparations due:
-      - Open house (1 Syawal 1448)
-
-      Bookings that must hold two or more dates: none.
-
-      """
-
-    expect output_of("announce Syawal-1448 2027-03-09") == """
-      Changed notices:
-      - Start of Syawal 1448
-        Final: Tue 2027-03-09, beginning at sunset on Mon 2027-03-08.
-      - Khatam (30 Ramadan 1448)
-        Final: not held, as the month has 29 days.
-        Release Tue 2027-03-09.
-      - Open house (1 Syawal 1448)
-        Final: Tue 2027-03-09.
-        Prepare from Sun 2027-02-07.
-        Release Wed 2027-03-10.
-
-      {outstanding}
-      """
-    expect output_of("announce Syawal-1448 2027-03-09") == "Changed notices: none.\n\n{outstanding}"
-  })
-}
-
-test "a start that only arithmetic settles gets a notice, but isn't final" with scenarios {
-  with_tool(() => {
-    start_usual_book()
-    output = output_of("announce Syawal-1448 2027-03-10")
-    expect output.contains(
-      "- Start of Ramadan 1448\n"
-        + "  Not final: not announced, but no date other than Mon 2027-02-08 is possible.\n"
-    )
-    expect output.contains(
-      "(evening of 1 Ramadan 1448)\n  Not final: the evening of Sun 2027-02-07.\n"
-    )
-    expect output.contains("Release Mon 2027-03-08 and Tue 2027-03-09.")
-    expect output_of("announce Ramadan-1448 2027-02-08")
-      .contains("Final: the evening of Sun 2027-02-07.\n")
   })
 }
 
@@ -360,45 +280,6 @@ test "the committee may differ from the projection" with scenarios {
       "  Not final: Mon 2027-03-08 or Tue 2027-03-09.\n"
         + "  Projected for Wed 2027-03-10, which is ruled out.\n"
     )
-  })
-}
-
-test "a withdrawal reopens dates, and the history keeps the mistake" with scenarios {
-  with_tool(() => {
-    start_usual_book()
-    given("announce Ramadan-1448 2027-02-07")
-    expect output_of("withdraw Ramadan-1448 --reason mistyped").starts_with("""
-      Changed notices:
-      - Start of Ramadan 1448
-        Not final: no longer certain.
-      - First tarawih (evening of 1 Ramadan 1448)
-        Not final: the evening of Sat 2027-02-06 or Sun 2027-02-07.
-        Prepare from Sat 2027-01-30.
-        Also hold Sun 2027-02-07.
-
-      """)
-
-    expect_refusal(
-      "withdraw Ramadan-1448 --reason again",
-      "Ramadan 1448 has no announcement to withdraw",
-    )
-    given("announce Ramadan-1448 2027-02-08")
-    expect output_of("history") == """
-      Entered     Month         Decision               Note
-      2027-01-09  Syaaban 1448  starts Sat 2027-01-09
-      2027-01-09  Ramadan 1448  starts Sun 2027-02-07
-      2027-01-09  Ramadan 1448  withdrawn              mistyped
-      2027-01-09  Ramadan 1448  starts Mon 2027-02-08
-
-      """
-  })
-}
-
-test "withdrawing the only announcement releases no date" with scenarios {
-  with_tool(() => {
-    start_usual_book()
-    output = output_of("withdraw Syaaban-1448 --reason mistyped")
-    expect output.count("no dates until") == 3 and not output.contains("Release")
   })
 }
 
@@ -625,39 +506,6 @@ test "a removed event releases nothing if it had no dates, or all have passed" w
     given("announce Syawal-1448 2027-03-09")
     expect releases([thirtieth], []).is_empty()
     expect releases([first], [thirtieth]) == ["Tue 2027-03-09."]
-  })
-}
-
-// The model counts days by hand, and shares no code with the program.
-test "each evening ends up on its civil day, whatever the committee decides" with scenarios {
-  lengths = [each(29, 30), each(29, 30)]
-  var start = time.Date.of(2027, 12, 29) else panic("that's a date")
-  with_tool(() => {
-    var nights = List<Text>(), expected = List<(Text, time.Date?)>()
-    for index, month in ["Zulkaedah 1449", "Zulhijah 1449"] {
-      given("announce '{month}' {start}")
-      for day in 1..=30 {
-        nights.push("Night,{day} {month},evening,0")
-        evening = if day <= lengths[index] { start.plus_days(day - 2) } else { none }
-        expected.push(("- Night (evening of {day} {month})", evening))
-      }
-
-      start = start.plus_days(lengths[index]) else panic("that's a date")
-    }
-
-    load_events(nights)
-    given("announce Muharam-1450 {start}")
-    status = output_of("status")
-    lines = status.lines()
-    for index, (heading, evening) in expected {
-      expect lines[1 + 2 * index] == heading
-      notice = lines[2 + 2 * index]
-      match evening {
-        some(date) =>
-          expect notice.starts_with("  Final: the evening of ") and notice.ends_with(" {date}.")
-        none => expect notice == "  Final: not held, as the month has 29 days."
-      }
-    }
   })
 }
 
@@ -1323,37 +1171,6 @@ test "a cell may have several lines, or many separators" with scenarios {
         Hold 3 days: Fri 2027-03-12 to Sun 2027-03-14.
 
       """
-  })
-}
-
-test "a withdrawal says to check the next month, if that's announced" with scenarios {
-  changed = """
-    Changed notices:
-    - Start of Ramadan 1448
-      Not final: no longer certain.
-      Check Syawal 1448 too: it's still announced for Tue 2027-03-09, which may have been counted from this month.
-
-    """
-
-  outstanding = """
-    Next observation: the evening of Tue 2027-04-06, for Zulkaedah 1448.
-
-    Preparations due: none.
-
-    Bookings that must hold two or more dates: none.
-
-    """
-
-  with_tool(() => {
-    start_book_with_raya()
-    given("announce Ramadan-1448 seen")
-    given("announce Syawal-1448 {each("not-seen", "2027-03-09")}")
-    expect output_of("withdraw Ramadan-1448 --reason 'It was not seen' --today 2027-03-08")
-      == "{changed}\n{outstanding}"
-    expect output_of("changes") == "From the withdrawal of Ramadan 1448.\n\n{changed}"
-    expect output_of("withdraw Syaaban-1448 --reason 'To be checked' --today 2027-03-08")
-      == "Changed notices:\n- Start of Syaaban 1448\n  Not final: no longer certain.\n\n{outstanding}"
-    expect output_of("status").contains("- Raya (1 Syawal 1448)\n  Final: Tue 2027-03-09.\n")
   })
 }
 
