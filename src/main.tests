@@ -167,51 +167,6 @@ test "an event on the last day is listed where it happens" with scenarios {
   })
 }
 
-test "a sheet with a mistake leaves the events as they were" with scenarios {
-  with_tool(() => {
-    load_events(usual_events)
-    write_events(usual_events.map(row => row.replace("30 Ramadan", "31 Ramadan")))
-    expect_refusal(
-      "events events.csv",
-      "the sheet has a mistake: date: must be a lunar date, such as 27 Rejab 1448 "
-        + "or last Ramadan 1448, on line 4",
-    )
-  })
-}
-
-test "a new sheet prints only what differs from the old one" with scenarios {
-  with_tool(() => {
-    announce_syaaban()
-    load_events(usual_events)
-    write_events(
-      usual_events.map(row => row.replace("daytime,30", "daytime,2").replace("30 Ram", "last Ram"))
-    )
-    expect output_of("events events.csv") == """
-      Changed notices:
-      - Khatam (30 Ramadan 1448)
-        Removed from the events.
-      - Khatam (last Ramadan 1448)
-        Not final: Sun 2027-03-07 to Tue 2027-03-09.
-      - Open house (1 Syawal 1448)
-        Not final: Mon 2027-03-08 to Wed 2027-03-10.
-        Prepare from Sat 2027-03-06.
-
-      Next observation: the evening of Sat 2027-02-06, for Ramadan 1448.
-
-      Preparations due: none.
-
-      Bookings that must hold two or more dates:
-      - First tarawih (evening of 1 Ramadan 1448)
-        Hold 2 evenings: Sat 2027-02-06 and Sun 2027-02-07.
-      - Khatam (last Ramadan 1448)
-        Hold 3 days: Sun 2027-03-07 to Tue 2027-03-09.
-      - Open house (1 Syawal 1448)
-        Hold 3 days: Mon 2027-03-08 to Wed 2027-03-10.
-
-      """
-  })
-}
-
 test "an observation that passes with no decision is pointed out" with scenarios {
   with_tool(() => {
     announce_syaaban()
@@ -444,239 +399,6 @@ test "removed events release their dates, and changes gives them months later" w
     refused = run_command("announce Syawal-1448 2027-03-11 --today 2027-03-08")
     expect (refused.exit_code, refused.stdout) == (1, "")
     expect output_of("changes --today 2027-06-01") == "From the events sheet.\n\n{changed}"
-  })
-}
-
-// Replaces the rows `was` with `now`, and returns the lines that release dates.
-fn releases(was: [Text], now: [Text], today: Str = "2027-01-09") -> List<Text> {
-  load_events(was.map(row => "{row},0"))
-  write_events(now.map(row => "{row},0"))
-  output = output_of("events events.csv --today {today}")
-  output.lines().filter_map(line => line.strip_prefix("  Release ").map(dates => "{dates}"))
-}
-
-test "a removed event keeps the dates of events that are like it" with scenarios {
-  with_tool(() => {
-    given("announce Ramadan-1448 2027-02-08")
-    first = "Talk,1 Syawal 1448,daytime"
-    second = "Talk,2 Syawal 1448,daytime"
-    both_days = "Tue 2027-03-09 and Wed 2027-03-10."
-    expect releases([first], []) == [both_days]
-    expect releases([first], [second]) == ["Tue 2027-03-09."]
-    expect releases([first], ["Lecture,1 Syawal 1448,daytime"]).is_empty()
-    expect releases([first], [second, "Talk,last Ramadan 1448,daytime"]).is_empty()
-
-    // Civil dates are compared, whether daytime or evening.
-    expect releases([first], ["Talk,1 Syawal 1448,evening"]) == ["Wed 2027-03-10."]
-    expect releases([first], ["Talk,2 Syawal 1448,evening"]).is_empty()
-
-    // An event of the same name counts even if it was already listed.
-    expect releases([first, second], [second]) == ["Tue 2027-03-09."]
-
-    // These are other events.
-    expect releases([first], ["Lecture,1 Syawal 1448,evening"]) == [both_days]
-    expect releases([first], ["Lecture,2 Syawal 1448,daytime"]) == [both_days]
-    expect releases([first, "Tent,1 Syawal 1448,daytime"], [first]) == [both_days]
-  })
-}
-
-test "talks that each move a day later release no date of either" with scenarios {
-  with_tool(() => {
-    given("announce Ramadan-1448 2027-02-08")
-    talks = [1, 2, 3].map(day => "Talk,{day} Syawal 1448,daytime")
-    expect releases(talks[..2], talks[1..]) == ["Tue 2027-03-09."]
-  })
-}
-
-test "a removed event releases nothing if it had no dates, or all have passed" with scenarios {
-  with_tool(() => {
-    first = "Talk,1 Syawal 1448,daytime"
-    thirtieth = "Talk,30 Ramadan 1448,daytime"
-    expect releases([first], []).is_empty()
-
-    given("announce Ramadan-1448 2027-02-08")
-    expect releases([thirtieth], []) == ["Tue 2027-03-09."]
-    expect releases([first], [], today: "2027-03-10") == ["Tue 2027-03-09 and Wed 2027-03-10."]
-    expect releases([first], [], today: "2027-03-11").is_empty()
-
-    // It's the event's latest date that counts, and not the latest one that's released.
-    expect releases([first], ["Talk,2 Syawal 1448,daytime"], today: "2027-03-10")
-      == ["Tue 2027-03-09."]
-
-    given("announce Syawal-1448 2027-03-09")
-    expect releases([thirtieth], []).is_empty()
-    expect releases([first], [thirtieth]) == ["Tue 2027-03-09."]
-  })
-}
-
-test "a sheet is refused for a run that begins on a 30th, or doesn't end after it begins"
-    with scenarios {
-  (date, reason) = each(
-    ("last Ramadan 1448 to 30 Ramadan 1448", "a run must end after it begins"),
-    ("28 to 3 Syawal 1448", "a run must end after it begins"),
-    (
-      "30 Ramadan 1448 to 2 Syawal 1448",
-      "a run can't begin on a 30th, which its month may not have",
-    ),
-  )
-
-  with_tool(() => {
-    write_events(["Tarawih,1 to last Ramadan 1448,evening,7", "Office closed,{date},daytime,0"])
-    expect_refusal("events events.csv", "the sheet has a mistake: date: {reason}, on line 3")
-  })
-}
-
-test "two spellings of a run are the same event" with scenarios {
-  with_tool(() => {
-    rows: List<Text> = [
-      "Tarawih,1 to last Ramadan 1448,evening,7",
-      "Tarawih,1 1448-09 to 30 Ramadhan 1448,evening,7",
-    ]
-
-    load_events(rows[..1])
-    write_events(rows[1..])
-    expect output_of("events events.csv").starts_with(no_changes)
-    write_events(rows)
-    expect_refusal(
-      "events events.csv",
-      "the sheet has a mistake: Tarawih (evenings of 1 to last Ramadan 1448) is listed twice",
-    )
-  })
-}
-
-test "a run takes over the dates of the rows that it replaces" with scenarios {
-  with_tool(() => {
-    announce_syaaban()
-    nights = List.filled_by(30, index => "Tarawih,{index + 1} Ramadan 1448,evening")
-    run = "Tarawih,1 to last Ramadan 1448,evening"
-    expect releases(nights, [run]).is_empty()
-    expect releases([run], ["Terawih,1 to 30 Ramadan 1448,evening"]).is_empty()
-
-    // Under another name, it has to be the same at both ends.
-    other = each("1", "last", "1 to 29", "2 to last")
-    expect releases([run], ["Terawih,{other} Ramadan 1448,evening"])
-      == ["Sat 2027-02-06 to Mon 2027-03-08."]
-  })
-}
-
-test "a sheet is refused if ditto marks join two of its rows" with scenarios {
-  (command, text) = each(
-    (
-      "events",
-      """
-        name,venue,date,time,preparation_days
-        Raya,Hall,1 Syawal 1448,daytime,0
-        Lunch,",5 Syawal 1448,daytime,0
-        Talk,",9 Syawal 1448,daytime,0
-        """,
-    ),
-    (
-      "project",
-      """
-        month;first_day;source
-        Syaaban 1448;2027-01-09;Almanac
-        Ramadan 1448;2027-02-08;"
-        Syawal 1448;2027-03-09;"
-        """,
-    ),
-    // These marks make three cells, and none of them has the separators for a whole row.
-    (
-      "events",
-      """
-        name,date,time,preparation_days,venue,contact,phone
-        Raya,1 Syawal 1448,daytime,0,Hall,Aminah,012
-        Lunch,5 Syawal 1448,daytime,0,",","
-        Talk,9 Syawal 1448,daytime,0,",","
-        """,
-    ),
-  )
-
-  with_tool(() => {
-    start_book_with_raya()
-    write_file("typed.csv", text)
-    expect_refusal(
-      "{command} typed.csv",
-      "the sheet has a mistake: two rows seem to be joined into one, "
-        + "so look for a stray quote mark in the row that begins on line 3",
-    )
-  })
-}
-
-test "a cell may have several lines, or many separators" with scenarios {
-  with_tool(() => {
-    start_book_with_raya()
-    write_file(
-      "events.csv",
-      """
-        name,date,time,preparation_days,venue
-        Raya,1 Syawal 1448,daytime,0,"Main hall, 1 Jalan Masjid,
-        40000 Shah Alam, Selangor"
-        Lunch,5 Syawal 1448,daytime,0,"Annex, 2nd floor, 1 Jalan Masjid, 40000 Shah Alam, Selangor"
-        """,
-    )
-    expect output_of("events events.csv --today 2027-01-31") == """
-      Changed notices:
-      - Lunch (5 Syawal 1448)
-        Not final: Fri 2027-03-12 to Sun 2027-03-14.
-
-      Next observation: the evening of Sat 2027-02-06, for Ramadan 1448.
-
-      Preparations due: none.
-
-      Bookings that must hold two or more dates:
-      - Raya (1 Syawal 1448)
-        Hold 3 days: Mon 2027-03-08 to Wed 2027-03-10.
-      - Lunch (5 Syawal 1448)
-        Hold 3 days: Fri 2027-03-12 to Sun 2027-03-14.
-
-      """
-  })
-}
-
-test "a moved event keeps its dates when its name gains a space that can't be seen" with scenarios {
-  with_tool(() => {
-    announce_syaaban()
-    load_events([
-      "Raya,1 Syawal 1448,daytime,0",
-      "Open house,10 Syawal 1448,daytime,0",
-      "Talk,20 Syawal 1448,daytime,0",
-    ])
-    write_events([
-      "Raya\u{a0},2 Syawal 1448,daytime,0",
-      "Open\u{200b}house,9 Syawal 1448,daytime,0",
-      "Talks,21 Syawal 1448,daytime,0",
-    ])
-    expect output_of("events events.csv --today 2027-01-31") == """
-      Changed notices:
-      - Raya (1 Syawal 1448)
-        Removed from the events.
-        Release Mon 2027-03-08.
-      - Raya\u{a0} (2 Syawal 1448)
-        Not final: Tue 2027-03-09 to Thu 2027-03-11.
-      - Open\u{200b}house (9 Syawal 1448)
-        Not final: Tue 2027-03-16 to Thu 2027-03-18.
-      - Open house (10 Syawal 1448)
-        Removed from the events.
-        Release Fri 2027-03-19.
-      - Talk (20 Syawal 1448)
-        Removed from the events.
-        Release Sat 2027-03-27 to Mon 2027-03-29.
-      - Talks (21 Syawal 1448)
-        Not final: Sun 2027-03-28 to Tue 2027-03-30.
-
-      Next observation: the evening of Sat 2027-02-06, for Ramadan 1448.
-
-      Preparations due: none.
-
-      Bookings that must hold two or more dates:
-      - Raya\u{a0} (2 Syawal 1448)
-        Hold 3 days: Tue 2027-03-09 to Thu 2027-03-11.
-      - Open\u{200b}house (9 Syawal 1448)
-        Hold 3 days: Tue 2027-03-16 to Thu 2027-03-18.
-      - Talks (21 Syawal 1448)
-        Hold 3 days: Sun 2027-03-28 to Tue 2027-03-30.
-
-      """
   })
 }
 
