@@ -91,6 +91,20 @@ test "a book whose text, history or kept notices are damaged is never saved over
   })
 }
 
+test "a book whose history gives a month 31 days is damaged" with scenarios {
+  with_tool(() => {
+    announce_syaaban()
+    given("announce Ramadan-1448 2027-02-08")
+    write_file("crescent.json", saved_book().replace("02-08", "02-09"))
+    expect_refusal(
+      "announce Syawal-1448 2027-03-10 --today 2027-03-09",
+      "the book is damaged: entry 2: Ramadan 1448 can't start on Tue 2027-02-09: "
+        + "months have 29 or 30 days, so the other starts allow only Sun 2027-02-07 or Mon 2027-02-08",
+      exit_code: 2,
+    )
+  })
+}
+
 test "a book whose events or projection are damaged is never saved over" with scenarios {
   with_tool(() => {
     load_events(usual_events)

@@ -1,7 +1,7 @@
 // Loading a sheet: which ones are refused, and what counts as a change.
 import server/scenarios { write_file }
 import ../main {
-  announce_syaaban, expect_refusal, load_events, no_changes, output_of, start_book_with_raya,
+  announce_syaaban, expect_refusal, given, load_events, no_changes, output_of, start_book_with_raya,
   usual_events, with_tool, write_events,
 }
 
@@ -110,7 +110,7 @@ test "a sheet is refused if ditto marks join two of its rows" with scenarios {
       "events",
       """
         name,date,time,preparation_days,venue,contact,phone
-        Raya,1 Syawal 1448,daytime,0,Hall,Aminah,012
+        Raya,1 Syawal 1448,daytime,0,Hall,Office,012
         Lunch,5 Syawal 1448,daytime,0,",","
         Talk,9 Syawal 1448,daytime,0,",","
         """,
@@ -154,6 +154,37 @@ test "a cell may have several lines, or many separators" with scenarios {
         Hold 3 days: Mon 2027-03-08 to Wed 2027-03-10.
       - Lunch (5 Syawal 1448)
         Hold 3 days: Fri 2027-03-12 to Sun 2027-03-14.
+
+      """
+  })
+}
+
+test "a sheet may have semicolons, empty rows, other columns and other spellings" with scenarios {
+  with_tool(() => {
+    given("announce Ramadan-1448 2027-02-08")
+    given("announce Syawal-1448 2027-03-09")
+    write_file(
+      "events.csv",
+      "\u{feff};;;;\r\n"
+        + "Venue;Date;Name;Preparation_Days;Time\r\n"
+        + "Hall;30 Ramadhan 1448;Khatam;2;daytime\r\n"
+        + "Annex;;;;\r\n"
+        + ";1 1448-10;Takbir, at the mosque;3;evening\r\n",
+    )
+    expect output_of("events events.csv --today 2027-03-08") == """
+      Changed notices:
+      - Khatam (30 Ramadan 1448)
+        Final: not held, as the month has 29 days.
+      - Takbir, at the mosque (evening of 1 Syawal 1448)
+        Final: the evening of Mon 2027-03-08.
+        Prepare from Fri 2027-03-05.
+
+      Next observation: the evening of Tue 2027-04-06, for Zulkaedah 1448.
+
+      Preparations due:
+      - Takbir, at the mosque (evening of 1 Syawal 1448)
+
+      Bookings that must hold two or more dates: none.
 
       """
   })
