@@ -3,7 +3,7 @@ import cli
 import io
 import system
 import time
-import ./book { Book, Cause, Withdrawal }
+import ./book { Book, Cause, Changes, Withdrawal }
 import ./civil
 import ./decision { Decision }
 import ./events
@@ -12,7 +12,7 @@ import ./lunar
 import ./projection
 import ./report
 import ./sheet
-import ./storage
+import ./storage { BookFile }
 
 // Keeps a lunar calendar from a committee's announcements.
 data Options {
@@ -39,9 +39,9 @@ fn Command.saves(self) -> Bool {
   }
 }
 
-// The others build on what's in the book, so without one they're most likely in the wrong folder.
-fn Command.may_start_book(self) -> Bool {
-  self is :project(_) | :events(_) | :announce(_, :date(_), _)
+// A command that builds on what's in the book, and finds none, is most likely in the wrong folder.
+fn Command.if_no_book(self) -> storage.IfMissing {
+  if self is :project(_) | :events(_) | :announce(_, :date(_), _) { :start_book } else { :refuse }
 }
 
 data Announce {
@@ -79,39 +79,37 @@ claim before Book.encode(saving) {
     }
 }
 
-claim never uses files except [files.read, storage.change]
+claim never uses files except [files.read, storage.update]
 
 // The committee's date, wherever this runs. Malaysia has one zone and no summer time.
 fn date_in_malaysia() -> time.Date { time.date(Clock.now() + 8h) }
 
 fn run(options: Options) -> Text {
   claim if options.command is :status | :changes | :months | :history {
-    storage.change never called
+    storage.update never called
   }
 
   path: Path = options.book?.path() else "crescent.json"
+  book_file = BookFile { path, if_missing: options.command.if_no_book() }
   now = date_in_malaysia()
   today = (options.today else now).day_number()
-  may_start_book = options.command.may_start_book()
   match options.command {
     :project(file) => {
       projected = projection.read_sheet(io.read_text(file.path()))
-      enter(path, :projection, today, may_start_book, (edit book) => book.projection = projected)
+      enter(book_file, :projection, today, (edit book) => book.projection = projected)
     }
     :events(file) => {
       listed = events.read_sheet(io.read_text(file.path()))
-      enter(path, :events, today, may_start_book, (edit book) => book.events = listed)
+      enter(book_file, :events, today, (edit book) => book.events = listed)
     }
     :announce(month, decided, announce) => {
-      enter(path, :announcement(month), today, may_start_book, (edit book) => {
+      enter(book_file, :announcement(month), today, (edit book) => {
         book.announce_decision(month, decided, announce.source, now)
       })
     }
     :withdraw(month, withdraw) => {
       withdrawal = Withdrawal { month, reason: withdraw.reason }
-      enter(path, :withdrawal(month), today, may_start_book, (edit book) => {
-        book.withdraw(withdrawal, now)
-      })
+      enter(book_file, :withdrawal(month), today, (edit book) => { book.withdraw(withdrawal, now) })
     }
     :status => {
       book = storage.load(path)
@@ -123,18 +121,24 @@ fn run(options: Options) -> Text {
   }
 }
 
-// Saves a change to the book, and returns what's to be printed about it.
+// Every command that saves goes through here, so a change and its notices are saved together or not
+// at all. Returns what's to be printed about the change.
 fn enter<E>(
-  path: Path,
+  file: BookFile,
   cause: Cause,
   today: civil.Day,
-  may_start_book: Bool,
   apply: readonly fn(edit Book) fails E,
 ) -> Text {
-  change = storage.change(path, cause, today, may_start_book, apply)
-  opening = if change.is_new_book { "Started a new book.\n\n" } else { "" }
-  notices = report.changed_section(change.notices)
-  "{opening}{notices}\n{report.outstanding(change.after, today)}"
+  updated = storage.update(file, (edit book) => {
+    before = copy book
+    apply(edit book)
+    notices = report.changed_notices(before, book, today)
+    if not notices.is_empty() { book.latest_changes = Changes { cause, notices } }
+    report.changed_section(notices)
+  })
+
+  opening = if updated.is_new { "Started a new book.\n\n" } else { "" }
+  "{opening}{updated.outcome}\n{report.outstanding(updated.book, today)}"
 }
 
 fn no_book_message(path: Str, command: Command) -> Text {

@@ -1,49 +1,48 @@
 // Keeps the book in one file.
 import io
-import ./book { Book, Cause, Changes }
-import ./civil
-import ./label { Lines }
-import ./report
+import ./book { Book }
+
+pub data BookFile { path: Path, if_missing: IfMissing }
+pub type IfMissing = start_book | refuse
 
 pub data NoBook { path: Text }
 
+fn require_book(path: Path, is_found: Bool) {
+  if not is_found { fail NoBook { path: path.display() } }
+}
+
 pub fn load(path: Path) -> Book {
-  require_book(path)
+  require_book(path, is_found: io.stat(path) is not none)
   book.decode(io.read(path))
 }
 
-fn require_book(path: Path) {
-  if io.stat(path) is none { fail NoBook { path: path.display() } }
-}
+// `outcome` is what the revision returned.
+pub data Updated<T> { book: Book, is_new: Bool, outcome: T }
 
-pub data Change { after: Book, notices: List<Lines>, is_new_book: Bool }
+// Reads the book, revises it and saves it. Commands take turns, and the file is replaced whole, so
+// all of a revision is saved or none of it.
+pub fn update<T: Owned, E>(
+  file: BookFile,
+  revise: readonly fn(edit Book) -> T fails E,
+) -> Updated<T> {
+  // `io.update` would fail in its own words if the folder were missing too, or couldn't be written.
+  needs_book = file.if_missing is :refuse
+  if needs_book {
+    require_book(file.path, is_found: io.stat(file.path) is not none)
+  }
 
-// Every command that saves goes through here. Runs take turns, and the file is replaced whole, so
-// a change and its notices are saved together or not at all.
-pub fn change<E>(
-  path: Path,
-  cause: Cause,
-  today: civil.Day,
-  may_start_book: Bool,
-  apply: readonly fn(edit Book) fails E,
-) -> Change {
-  // An update would fail in its own words if the folder were missing too, or couldn't be written.
-  if not may_start_book { require_book(path) }
-
-  var made: Change? = none
-  io.update(path, contents => {
-    if contents is none and not may_start_book { fail NoBook { path: path.display() } }
-    before = open(contents)
-    var after = copy before
-    apply(edit after)
-    notices = report.changed_notices(before, after, today)
-    if not notices.is_empty() { after.latest_changes = Changes { cause, notices } }
-    encoded = after.encode()
-    made = Change { after, notices, is_new_book: contents is none }
+  var updated: Updated<T>? = none
+  io.update(file.path, contents => {
+    // The book may have gone while this waited for its turn.
+    if needs_book { require_book(file.path, is_found: contents is not none) }
+    var revised = open(contents)
+    outcome = revise(edit revised)
+    encoded = revised.encode()
+    updated = Updated { book: revised, is_new: contents is none, outcome }
     encoded.into_bytes()
   })
 
-  made else panic("an update that succeeds has called its closure")
+  updated else panic("an update that succeeds has called its closure")
 }
 
 // Only a missing file gives a new book.
