@@ -67,7 +67,7 @@ claim before Book.encode(saving) {
 // The book that's saved has the notices of that very change, or if it has none, those that it had.
 claim before Book.encode(saving) {
   last storage.open returned opened
-    and last report.changed_notices(was, now, _) returned notices
+    and last report.notices_for_change(was, now, _) returned notices
     and identical(was, opened)
     and saving.announced == now.announced
     and identical(saving.events, now.events)
@@ -132,9 +132,9 @@ fn enter<E>(
   updated = storage.update(file, (edit book) => {
     before = copy book
     apply(edit book)
-    notices = report.changed_notices(before, book, today)
+    notices = report.notices_for_change(before, book, today)
     if not notices.is_empty() { book.latest_changes = Changes { cause, notices } }
-    report.changed_section(notices)
+    report.changed_notices_section(notices)
   })
 
   opening = if updated.is_new { "Started a new book.\n\n" } else { "" }

@@ -1,20 +1,21 @@
-// What can be said of each event, and how a change to the book alters that.
+// What can be said of each event and of each month's start, and how a change to the book alters
+// that. report.stet puts it into words.
 import ./book { Book }
-import ./calendar { Calendar }
+import ./calendar { Calendar, Certainty }
 import ./civil { Range }
 import ./events { Event, PreparationDays }
 import ./lunar { MonthNumber }
 import ./outlook { Dates, Outlook }
 import ./runs
 
-pub data Notice {
+pub data EventNotice {
   outlook: Outlook,
   preparation_days: PreparationDays,
   projected: Range?,  // A final notice has none, so that a new projection can't change it.
 }
 
 // Returns none if the book doesn't list the event.
-pub fn of_event(book: Book, event: Event) -> Notice? {
+pub fn of_event(book: Book, event: Event) -> EventNotice? {
   claim (result is not none) == book.events.has(event)
   claim if result is some(notice) {
     notice.outlook == event.outlook(book.announced)
@@ -32,7 +33,7 @@ pub fn of_event(book: Book, event: Event) -> Notice? {
   preparation_days = try book.events.get(event)
   seen = event.outlook(book.announced)
   projected = if seen.is_final { none } else { book.projection.days_of(event) }
-  Notice { outlook: seen, preparation_days, projected }
+  EventNotice { outlook: seen, preparation_days, projected }
 }
 
 // Another projection alters nothing in a notice but its projected date, and nothing in a final one.
@@ -40,7 +41,7 @@ pub proof fn projection_is_only_a_guide(before: Book, after: Book, event: Event)
   require before.announced == after.announced, before.events.get(event) == after.events.get(event)
   claim if of_event(before, event) is some(was) {
     of_event(after, event) is some(now)
-      and now == Notice { ..was, projected: now.projected }
+      and now == EventNotice { ..was, projected: now.projected }
       and if was.outlook.is_final { now == was }
   }
 }
@@ -61,7 +62,7 @@ pub proof fn final_notices_stand(before: Book, after: Book, event: Event) {
 }
 
 // Counts back from the earliest date, so that all is ready whichever date it turns out to be.
-pub fn Notice.prepare_from(self) -> civil.Day? {
+pub fn EventNotice.prepare_from(self) -> civil.Day? {
   claim match @outlook.dates.range() {
     some(range) => result is some(day) and day + @preparation_days == range.earliest
     none => result is none
@@ -76,7 +77,7 @@ pub fn Notice.prepare_from(self) -> civil.Day? {
 }
 
 // Returns every event's notice, in the order that the events happen.
-pub fn all(book: Book) -> List<(Event, Notice)> {
+pub fn all(book: Book) -> List<(Event, EventNotice)> {
   claim result.size == book.events.size
   claim every event, _ in book.events {
     any listed in result { listed.0 == event }
@@ -108,7 +109,7 @@ spec fn is_disputed(book: Book, month: MonthNumber, projected: Int) -> Bool {
     and any start in book.announced.starts { start.month == month and start.day != projected }
 }
 
-pub fn disputed_start(book: Book, month: MonthNumber) -> civil.Day? {
+fn disputed_start(book: Book, month: MonthNumber) -> civil.Day? {
   claim every day: Int { (result == day) == is_disputed(book, month, day) }
 
   announced = try book.announced.recorded_start(month)
@@ -149,6 +150,30 @@ pub fn changed_months(before: Book, after: Book) -> List<MonthNumber> {
   }
 
   changed
+}
+
+pub data MonthNotice {
+  certainty: Certainty,
+  // The projected start, if it's not the announced one. This also helps to catch a slip, such as
+  // the observation's date in place of the first day's.
+  disputed: civil.Day?,
+  next_start_to_check: civil.Day?,
+}
+
+// Returns the notice for one of the `changed_months`.
+pub fn of_month(before: Book, after: Book, month: MonthNumber) -> MonthNotice {
+  MonthNotice {
+    certainty: after.announced.certainty(month),
+    disputed: disputed_start(after, month),
+    next_start_to_check: next_start_to_check(before.announced, after.announced, month),
+  }
+}
+
+// Returns the next month's announced start, if this month has just been withdrawn. The book doesn't
+// say which dates came from a word, so any such start may have been counted from the mistake.
+fn next_start_to_check(before: Calendar, after: Calendar, month: MonthNumber) -> civil.Day? {
+  is_withdrawn = before.recorded_start(month) is not none and after.recorded_start(month) is none
+  if is_withdrawn { try after.recorded_start(month + 1) } else { none }
 }
 
 // Returns the dates that were held for an event, and that it can no longer fall on.

@@ -6,7 +6,7 @@ import ./civil { Range, day_text }
 import ./events { Event }
 import ./label { Lines }
 import ./lunar { MonthNumber }
-import ./notices { Notice }
+import ./notices { EventNotice, MonthNotice }
 import ./outlook { Dates, Lengths, Time }
 import ./removals
 
@@ -14,12 +14,14 @@ pub fn all_notices(book: Book) -> Text {
   section("Notices", notices.all(book).map(((event, notice)) => event_notice(event, notice)))
 }
 
-pub fn changed_notices(before: Book, after: Book, today: civil.Day) -> List<Lines> {
-  months = notices.changed_months(before, after).map(month => month_notice(before, after, month))
+// Returns the text of each notice that this change to the book calls for, with the months first.
+pub fn notices_for_change(before: Book, after: Book, today: civil.Day) -> List<Lines> {
+  months = notices.changed_months(before, after)
+    .map(month => month_notice(month, notices.of_month(before, after, month)))
   released = removals.released_dates(before, after.events, today)
   events = notices.changed_events(before, after).map(event => {
     match notices.of_event(after, event) {
-      some(now) => changed_notice(event, notices.of_event(before, event), now)
+      some(now) => event_notice_with_instructions(event, notices.of_event(before, event), now)
       none => removal_notice(event, released.get(event) else [])
     }
   })
@@ -27,10 +29,10 @@ pub fn changed_notices(before: Book, after: Book, today: civil.Day) -> List<Line
   months + events
 }
 
-pub fn changed_section(changed: [Lines]) -> Text { section("Changed notices", changed) }
+pub fn changed_notices_section(changed: [Lines]) -> Text { section("Changed notices", changed) }
 
 pub fn latest_changes(book: Book) -> Text {
-  changes = book.latest_changes else return changed_section([])
+  changes = book.latest_changes else return changed_notices_section([])
   cause = match changes.cause {
     :announcement(month) => "the announcement of {month}"
     :withdrawal(month) => "the withdrawal of {month}"
@@ -38,7 +40,7 @@ pub fn latest_changes(book: Book) -> Text {
     :projection => "the projection"
   }
 
-  "From {cause}.\n\n{changed_section(changes.notices)}"
+  "From {cause}.\n\n{changed_notices_section(changes.notices)}"
 }
 
 // The part that ends both the status and the report of a change.
@@ -85,23 +87,18 @@ fn section(title: Str, items: [Text]) -> Text {
   "{title}:\n" + items.map(item => "- {item}\n").join("")
 }
 
-fn month_notice(before: Book, after: Book, month: MonthNumber) -> Lines {
-  certainty = after.announced.certainty(month)
-  var text = "Start of {lunar.month_name(month)}\n  " + match certainty {
+fn month_notice(month: MonthNumber, notice: MonthNotice) -> Lines {
+  var text = "Start of {lunar.month_name(month)}\n  " + match notice.certainty {
     :recorded(day) => "Final: {day_text(day)}, beginning at sunset on {day_text(day - 1)}."
     :implied(day) => "Not final: not announced, but no date other than {day_text(day)} is possible."
     :open => "Not final: no longer certain."
   }
 
-  // This also helps to catch a slip, such as the observation's date in place of the first day's.
-  if notices.disputed_start(after, month) is some(projected) {
+  if notice.disputed is some(projected) {
     text.add("\n  The projection had {day_text(projected)}.")
   }
 
-  // The book doesn't say which dates came from a word, so any next month may have.
-  if before.announced.certainty(month) is :recorded(_)
-      and certainty is not :recorded(_)
-      and after.announced.recorded_start(month + 1) is some(next) {
+  if notice.next_start_to_check is some(next) {
     text.add(
       "\n  Check {lunar.month_name(month + 1)} too: it's still announced for {day_text(next)}, "
         + "which may have been counted from this month."
@@ -115,7 +112,8 @@ fn removal_notice(event: Event, released: [Range]) -> Lines {
   "{event}\n  Removed from the events.{instruction("Release", released)}"
 }
 
-fn changed_notice(event: Event, before: Notice?, now: Notice) -> Lines {
+// Adds "Release" and "Also hold" to the notice of an event that was already listed.
+fn event_notice_with_instructions(event: Event, before: EventNotice?, now: EventNotice) -> Lines {
   var text = event_notice(event, now)
   was = before else return text
   text.add(instruction("Release", notices.released_dates(was.outlook.dates, now.outlook.dates)))
@@ -129,7 +127,7 @@ fn instruction(verb: Str, ranges: [Range]) -> Text {
   "\n  {verb} {ranges.map(range => range.joined_by("and")).join(", and ")}."
 }
 
-fn event_notice(event: Event, notice: Notice) -> Text {
+fn event_notice(event: Event, notice: EventNotice) -> Text {
   evening = if event.time is :evening { "the evening of " } else { "" }
   dates = match notice.outlook.dates {
     :unknown => "no dates until an announcement is recorded"
