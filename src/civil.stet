@@ -29,25 +29,12 @@ pub spec fn covers(ranges: [Range], day: Int) -> Bool {
   any range in ranges { range.earliest <= day <= range.latest }
 }
 
-// Returns the days of this range that aren't in the other.
-pub fn Range.without(self, other: Range) -> List<Range> {
-  claim every day: Int {
-    (any part in result { part.earliest <= day <= part.latest })
-      == (@earliest <= day <= @latest and not (other.earliest <= day <= other.latest))
-  }
-
-  var parts = List<Range>()
-  if Range.of_ends(@earliest, min(@latest, other.earliest - 1)) is some(part) { parts.push(part) }
-  if Range.of_ends(max(@earliest, other.latest + 1), @latest) is some(part) { parts.push(part) }
-  parts
-}
-
 // Any number of days. They're kept as ranges that are in order and don't overlap, so that those
 // near a given day can be found without a look at the rest.
-pub type Days { ranges: List<Range> }
+pub type Days { pub readonly ranges: List<Range> }
   claim are_in_order(@ranges)
 
-spec fn are_in_order(ranges: [Range]) -> Bool {
+pub spec fn are_in_order(ranges: [Range]) -> Bool {
   every i in 0..ranges.size {
     every j in i + 1..ranges.size { ranges[i].latest < ranges[j].earliest }
   }
@@ -76,15 +63,16 @@ pub fn Days.of(ranges: [Range]) -> Days {
   Days { ranges: merged }
 }
 
-// Returns the unbroken runs of this range's days that aren't among `days`, in order.
-pub fn Range.outside(self, days: Days) -> List<Range> {
+// Returns this range's days that none of the others has, in order, and as few ranges as possible.
+pub fn Range.outside(self, others: [Range]) -> List<Range> {
+  proved require are_in_order(others)
   claim every day: Int {
-    covers(result, day) == (@earliest <= day <= @latest and not days.has(day))
+    covers(result, day) == (@earliest <= day <= @latest and not covers(others, day))
   }
 
   var parts = List<Range>(), from = @earliest
-  first = days.ranges.partition_point(other => other.latest < @earliest)
-  for other in days.ranges[first..] {
+  first = others.partition_point(other => other.latest < @earliest)
+  for other in others[first..] {
     if other.earliest > @latest { break }
     if Range.of_ends(from, other.earliest - 1) is some(part) { parts.push(part) }
     from = other.latest + 1

@@ -30,21 +30,21 @@ test "every day of a 400-year cycle has its date and weekday, counted by hand" {
 type NearDay = Int where 0 <= it <= 20
 type ExtraDays = Int where 0 <= it <= 4
 
-test "a range outside some others is the unbroken runs of its other days" (
+test "a range outside some others is its other days, in as few ranges as possible" (
   ends: (NearDay, NearDay),
   others: List<(NearDay, ExtraDays)>,
 ) {
   range = Range { earliest: min(ends.0, ends.1), latest: max(ends.0, ends.1) }
   taken = others.map(((earliest, extra)) => Range { earliest, latest: earliest + extra })
-  var runs = List<Range>()
+  var parts = List<Range>()
   for day in range.earliest..=range.latest {
     if taken.any(other => other.earliest <= day <= other.latest) { continue }
-    if runs.last() is some(run) and run.latest == day - 1 {
-      runs[runs.size - 1] = Range { ..run, latest: day }
+    if parts.last() is some(part) and part.latest == day - 1 {
+      parts[parts.size - 1] = Range { ..part, latest: day }
     } else {
-      runs.push(Range { earliest: day, latest: day })
+      parts.push(Range { earliest: day, latest: day })
     }
   }
 
-  expect range.outside(Days.of(taken)) == runs
+  expect range.outside(Days.of(taken).ranges) == parts
 }

@@ -34,20 +34,20 @@ pub fn date(day: Int) -> Text {
 
 fn day_text(day: Int) -> Text { "{weekdays[day % 7]} {date(day)}" }
 
-// `days` are in order. Each unbroken run of them is written by its ends.
+// `days` are in order. Each unbroken range of them is written by its ends.
 fn days_text(days: [Int], word: Str) -> Text {
   firsts = days.filter(day => not days.has(day - 1))
   lasts = days.filter(day => not days.has(day + 1))
-  var runs = List<Text>()
+  var ranges = List<Text>()
   for index, first in firsts {
-    runs.push(match lasts[index] - first {
+    ranges.push(match lasts[index] - first {
       0 => day_text(first)
       1 => "{day_text(first)} {word} {day_text(lasts[index])}"
       else => "{day_text(first)} to {day_text(lasts[index])}"
     })
   }
 
-  runs.join(", and ")
+  ranges.join(", and ")
 }
 
 fn distinct(days: [Int]) -> List<Int> { Set.of(days).keys().sorted() }

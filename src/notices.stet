@@ -177,22 +177,14 @@ fn next_start_to_check(before: Calendar, after: Calendar, month: MonthNumber) ->
 }
 
 // Returns the dates that were held for an event, and that it can no longer fall on.
-pub fn released_dates(was: Dates, now: Dates) -> List<Range> {
+pub fn released_by_narrowing(was: Dates, now: Dates) -> List<Range> {
   claim every day: Int {
     civil.covers(result, day) == (was.names(day) and not now.names(day) and now is not :unknown)
   }
 
-  // She's never told to release a date that she may still need.
-  claim if now is :unknown { result.is_empty() }
-  claim if now.range() is some(needed) {
-    every part in result {
-      part.latest < needed.earliest or needed.latest < part.earliest
-    }
-  }
-
   held = was.range() else return []
   if now is :unknown { return [] }
-  if now.range() is some(needed) { held.without(needed) } else { [held] }
+  if now.range() is some(needed) { held.outside([needed]) } else { [held] }
 }
 
 // Returns the dates that a withdrawal has made possible again. That's a release run backward.
@@ -201,7 +193,7 @@ pub fn reopened_dates(was: Dates, now: Dates) -> List<Range> {
     civil.covers(result, day) == (now.names(day) and not was.names(day) and was is not :unknown)
   }
 
-  released_dates(now, was)
+  released_by_narrowing(now, was)
 }
 
 // If she held the old dates, and does just what "Release" and "Also hold" say, she ends up holding
@@ -209,7 +201,7 @@ pub fn reopened_dates(was: Dates, now: Dates) -> List<Range> {
 pub proof fn instructions_are_enough(was: Dates, now: Dates, day: Int) {
   require was is not :unknown, now is not :unknown
 
-  spec is_kept = was.names(day) and not civil.covers(released_dates(was, now), day)
+  spec is_kept = was.names(day) and not civil.covers(released_by_narrowing(was, now), day)
   claim (is_kept or civil.covers(reopened_dates(was, now), day)) == now.names(day)
 }
 
@@ -220,12 +212,16 @@ pub proof fn announcing_only_releases(earlier: Calendar, later: Calendar, event:
   spec wide = event.outlook(earlier).dates
   spec narrow = event.outlook(later).dates
   claim reopened_dates(wide, narrow).is_empty()
-  claim released_dates(narrow, wide).is_empty()
+  claim released_by_narrowing(narrow, wide).is_empty()
 
   match event.date {
     :single(date) => outlook.outlook_only_narrows(earlier, later, date, event.time)
     :run(run) => runs.run_only_narrows(earlier, later, run, event.time)
   }
+
+  // No day is reopened, and any range in the list would have one.
+  spec reopened = reopened_dates(wide, narrow)
+  if reopened.first() is some(range) { prove civil.covers(reopened, range.earliest) }
 }
 
 // However much more is announced, a date that was needed in any case is never released.
@@ -238,7 +234,7 @@ pub proof fn needed_dates_are_never_released(
 ) {
   require first.leads_to(before), before.leads_to(after), event.outlook(first).dates.needs(day)
   claim not civil.covers(
-    released_dates(event.outlook(before).dates, event.outlook(after).dates),
+    released_by_narrowing(event.outlook(before).dates, event.outlook(after).dates),
     day,
   )
 

@@ -29,7 +29,11 @@ spec fn frees(book: Book, listed: Events, today: Int, event: Event, day: Int) ->
 }
 
 // Returns what each removed event releases, if `listed` replaces the book's events.
-pub fn released_dates(book: Book, listed: Events, today: civil.Day) -> Map<Event, List<Range>> {
+pub fn released_by_removal(
+  book: Book,
+  listed: Events,
+  today: civil.Day,
+) -> Map<Event, List<Range>> {
   claim every event: Event {
     every day: Int {
       (result.get(event) is some(ranges) and civil.covers(ranges, day))
@@ -69,7 +73,11 @@ pub fn released_dates(book: Book, listed: Events, today: civil.Day) -> Map<Event
       }
     }
 
-    released[event] = if needed.get(name) is some(days) { held.outside(days) } else { [held] }
+    released[event] = if needed.get(name) is some(days) {
+      held.outside(days.ranges)
+    } else {
+      [held]
+    }
   }
 
   released
@@ -90,7 +98,7 @@ pub proof fn its_day_is_never_released(
   require visible(now.name) == visible(was.name)
     or (now == Event { ..was, name: now.name } and not book.events.has(now))
   require book.announced.could_become(truth), now.date.last().month.number + 1 < truth.size
-  claim if released_dates(book, listed, today).get(was) is some(ranges) {
+  claim if released_by_removal(book, listed, today).get(was) is some(ranges) {
     every day: Int {
       if now.falls_on(truth, day) { not civil.covers(ranges, day) }
     }

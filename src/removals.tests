@@ -45,7 +45,7 @@ fn count_released(old_name: Label, new_name: Label) -> Int {
 
   var listed: Events = Map()
   listed[on(new_name, "2 Syawal 1448")] = 0
-  released_dates(book, listed, day.day_number())[was].sum(range => range.size())
+  released_by_removal(book, listed, day.day_number())[was].sum(range => range.size())
 }
 
 fn on(name: Label, date: Str) -> Event {

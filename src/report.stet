@@ -18,7 +18,7 @@ pub fn all_notices(book: Book) -> Text {
 pub fn notices_for_change(before: Book, after: Book, today: civil.Day) -> List<Lines> {
   months = notices.changed_months(before, after)
     .map(month => month_notice(month, notices.of_month(before, after, month)))
-  released = removals.released_dates(before, after.events, today)
+  released = removals.released_by_removal(before, after.events, today)
   events = notices.changed_events(before, after).map(event => {
     match notices.of_event(after, event) {
       some(now) => event_notice_with_instructions(event, notices.of_event(before, event), now)
@@ -116,7 +116,9 @@ fn removal_notice(event: Event, released: [Range]) -> Lines {
 fn event_notice_with_instructions(event: Event, before: EventNotice?, now: EventNotice) -> Lines {
   var text = event_notice(event, now)
   was = before else return text
-  text.add(instruction("Release", notices.released_dates(was.outlook.dates, now.outlook.dates)))
+  text.add(
+    instruction("Release", notices.released_by_narrowing(was.outlook.dates, now.outlook.dates))
+  )
   text.add(instruction("Also hold", notices.reopened_dates(was.outlook.dates, now.outlook.dates)))
   text
 }
