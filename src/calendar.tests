@@ -1,7 +1,23 @@
-fn calendar_of(starts: [(MonthNumber, time.DayNumber)]) -> Calendar {
+// These helpers also serve outlook.tests and runs.tests.
+pub const muharam_1448 = 1448 * 12
+
+pub fn calendar_of(starts: [(MonthNumber, time.DayNumber)]) -> Calendar {
   var calendar = Calendar()
   for (month, day) in starts { calendar.record(Start { month, day }) }
   calendar
+}
+
+// Lists every way that this many months in a row could go, if the one at `anchor` starts on `day`.
+// Each future has the first day of every month, and then that of the month after them.
+pub fn all_futures(months: Int, anchor: Int, day: Int) -> List<List<Int>> {
+  List.filled_by(1 << months, long_months => {
+    var offsets: List<Int> = [0]
+    for month in 0..months {
+      offsets.push(offsets[month] + 29 + ((long_months >> month) & 1))
+    }
+
+    offsets.map(offset => day + offset - offsets[anchor])
+  })
 }
 
 test "with no start known, no month has a range" { expect Calendar().start_range(100) is none }

@@ -1,11 +1,8 @@
-import ./calendar { Start }
-
-const base = 1448 * 12
+import ./calendar { all_futures, calendar_of, muharam_1448 }
 
 fn outlook_of(starts: [(Int, Int)], day: lunar.Day, time: Time = :daytime) -> Outlook {
-  var known = Calendar()
-  for (month, start) in starts { known.record(Start { month: base + month, day: start }) }
-  of(known, lunar.Date { month: lunar.Month { number: base }, day }, time)
+  known = calendar_of(starts.map(((month, start)) => (muharam_1448 + month, start)))
+  of(known, lunar.Date { month: lunar.Month { number: muharam_1448 }, day }, time)
 }
 
 fn one_day(day: Int) -> Range { Range { earliest: day, latest: day } }
@@ -24,45 +21,26 @@ test "the 30th and the last day wait for the next month's announcement" {
     == Outlook { dates: :not_held, is_final: true }
 }
 
-// The model lists every way that five months in a row could go, given that the last is announced.
-fn all_histories(last_start: Int) -> List<List<Int>> {
-  var histories: List<List<Int>> = [[last_start]]
-  for _ in 0..4 {
-    var longer = List<List<Int>>()
-    for history in histories {
-      for length in [29, 30] {
-        var starts = copy history
-        starts.insert(0, history[0] - length)
-        longer.push(starts)
-      }
-    }
-
-    histories = longer
-  }
-
-  histories
-}
-
 test "every date in a range can happen, and no other" {
-  histories = all_histories(1000)
-  truth = histories[each(0..16)]
+  futures = all_futures(months: 4, anchor: 4, day: 1000)
+  truth = futures[each(0..16)]
   announced_bits = each(0..16)
   announced = [0, 1, 2, 3, 4].filter(month => month == 4 or ((announced_bits >> month) & 1) == 1)
-  open = histories.filter(history => announced.all(month => history[month] == truth[month]))
+  open = futures.filter(future => announced.all(month => future[month] == truth[month]))
   starts = announced.map(month => (month - 1, truth[month]))
 
   days: [lunar.Day; 4] = [:numbered(1), :numbered(29), :thirtieth, :last]
   for day in days {
     var possible = Set<Int>(), may_lapse = false
-    for history in open {
-      length = history[2] - history[1]
+    for future in open {
+      length = future[2] - future[1]
       number = match day {
         :numbered(n) => n
         :thirtieth => 30
         :last => length
       }
 
-      if number <= length { possible.add(history[1] + number - 1) } else { may_lapse = true }
+      if number <= length { possible.add(future[1] + number - 1) } else { may_lapse = true }
     }
 
     dates = outlook_of(starts, day).dates

@@ -1,31 +1,13 @@
-import ./calendar { Start }
+import ./calendar { all_futures, calendar_of, muharam_1448 }
 
-const base = 1448 * 12
 const days: [lunar.Day; 4] = [:numbered(1), :numbered(2), :numbered(29), :last]
-
-// Lists every way that five months in a row could go, as six first days.
-fn all_histories() -> List<List<Int>> {
-  var histories = List<List<Int>>()
-  for first_day in 998..=1002 {
-    for long_months in 0..32 {
-      var starts: List<Int> = [first_day]
-      for month in 0..5 {
-        starts.push(starts[month] + 29 + ((long_months >> month) & 1))
-      }
-
-      histories.push(starts)
-    }
-  }
-
-  histories
-}
 
 // Lists every run between these days of the first four months.
 fn all_runs() -> List<Run> {
   var dates = List<lunar.Date>(), runs = List<Run>()
   for month in 0..4 {
     for day in days {
-      dates.push(lunar.Date { month: lunar.Month { number: base + month }, day })
+      dates.push(lunar.Date { month: lunar.Month { number: muharam_1448 + month }, day })
     }
   }
 
@@ -37,7 +19,7 @@ fn all_runs() -> List<Run> {
 }
 
 fn day_in(starts: [Int], date: lunar.Date) -> Int {
-  month = date.month.number - base
+  month = date.month.number - muharam_1448
   if date.day is :numbered(number) { starts[month] + number - 1 } else { starts[month + 1] - 1 }
 }
 
@@ -50,19 +32,15 @@ fn from_to(low: Int, high: Int) -> List<Int> {
 fn listed(range: Range) -> List<Int> { from_to(range.earliest, range.latest) }
 
 test "a run has every date and length that can happen, and no other" {
-  histories = all_histories()
-  truth = histories[64 + each(0..32)]
+  futures = from_to(998, 1002).flat_map(day => all_futures(months: 5, anchor: 0, day))
+  truth = each(all_futures(months: 5, anchor: 0, day: 1000))
   announced = each<List<Int>>([0], [2], [0, 2], [1, 2], [0, 3], [1, 4], [0, 5], [0, 2, 4])
-  var known = Calendar()
-  for month in announced {
-    known.record(Start { month: base + month, day: truth[month] })
-  }
-
-  open = histories.filter(history => announced.all(month => history[month] == truth[month]))
+  known = calendar_of(announced.map(month => (muharam_1448 + month, truth[month])))
+  open = futures.filter(future => announced.all(month => future[month] == truth[month]))
 
   for run in all_runs() {
     :run(dates) = outlook_of(known, run, :daytime).dates else panic("a start is announced")
-    ends = open.map(history => (day_in(history, run.first), day_in(history, run.last)))
+    ends = open.map(future => (day_in(future, run.first), day_in(future, run.last)))
     expect listed(dates.first) == distinct(ends.map(((first, _)) => first))
     expect listed(dates.last) == distinct(ends.map(((_, last)) => last))
     expect from_to(dates.lengths.shortest, dates.lengths.longest)
