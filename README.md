@@ -223,114 +223,54 @@ can't cost you a date. For everything else, names are compared and printed as th
 
 ## What's proved
 
-These are about the dates that the program works out. **The proofs don't cover a whole command.**
-Reading the input, handing it to the proved code, saving the result and printing it are only tested,
-and so is the order of each list. Nor do the proofs rule out a crash.
+The proofs are about the dates that the program works out. **They don't cover a whole command,** and
+they don't rule out a crash. **They also take each announcement to have been entered correctly.** A
+wrong date or word is accepted if it still gives every month 29 or 30 days, and the dates that
+follow from it are then wrong too.
 
-**They take each announcement to have been entered correctly.** A wrong date or word is accepted if
-it still gives every month 29 or 30 days, and the dates that follow from it are then wrong too.
+- **Announcements.** One is accepted just when it and the others that stand let every month have 29
+  or 30 days, and a refusal changes nothing. A month's start is final just when it's announced and
+  not withdrawn, and an event is final just when the starts that decide it are.
+- **Words.** `seen` and `not-seen` count 29 or 30 days from the only start that the announcements
+  allow the month before, and leave the same book as that date would.
+- **Ranges.** However the months turn out, an event that's held falls within its range, and every
+  date in the range can really happen. An evening is one civil day before its daytime. A new
+  announcement never adds a date to a range, and never alters a final one.
+- **Runs.** A run's length is one of those given, and each of those can happen. The dates that are
+  needed in any case are exactly those that it has however the months turn out. No later
+  announcement releases one of them for that run, unless an announcement is withdrawn first.
+- **Notices.** Every event has one, and a projection alters only its projected date. The changed
+  notices include exactly the events whose notices differ. A month gets one when its start becomes
+  or stops being certain or final, or when its announcement and the projection come to differ.
+- **Releases.** For an event that stays listed, "Release" and "Also hold" name exactly the dates
+  that leave and join its range, so long as there's an announcement both before and after. A removed
+  event releases what "Rules for releasing dates" says. So if you move an event, or rename it to a
+  row that wasn't already listed, its old row releases no day on which it's held.
+- **What's outstanding.** The lists of bookings and of due preparations have exactly the events that
+  they should, by the rules in NOTES.md. The next observation is for the first unannounced month
+  whose evening may be today or later.
+- **The book.** A saved book has all of the history that the command read, and the changed notices
+  of that very change, if it had any. `status`, `changes`, `months` and `history` change no file.
 
-Announcements and the history:
-
-- A month's start is final just when the history has an announcement of it that hasn't been
-  withdrawn. An event is final just when the starts that decide it are.
-- An announcement is accepted just when it and the others that stand let every month have 29 or 30
-  days. A refusal changes nothing, and nor does a repeat.
-- Any other announcement or withdrawal adds one entry, with the month, dates, source or reason that
-  it was given. It leaves the earlier entries, the other months, the events and the projection
-  alone.
-- The book that a command saves still has all of the history that it read. That the command reads
-  the whole file correctly, and never saves a new book over a damaged one, is only tested.
-- `status`, `changes`, `months` and `history` change no file.
-
-Seen and not seen:
-
-- A word gives a date just when the announcements allow only one start for the month before, and the
-  date is no later than 9999-12-31. It's 29 days after that start for `seen`, and 30 for `not-seen`.
-- That date is the true one if the word was right, and so were the announcements that stood when it
-  was entered. **If you later correct the month before, check this month too,** since its date
-  won't move. That a withdrawal reminds you to is only tested.
-- A word that gives a date is accepted just when that date would be, and leaves the same book. A
-  word that's refused changes nothing. That the command then prints and keeps the same notices is
-  only tested.
-
-Ranges:
-
-- However the remaining months turn out, an event that's held falls within its range. That includes
-  evening events, which are one civil day before the same date's daytime.
-- Every date in an event's range can really happen. "If the month has 30 days" is said only of a
-  30th, and just while the month may have either length.
-- A new announcement never adds a date to a range, and never alters a final date.
-
-Runs:
-
-- "First" and "Last" are the ranges that the ends would have as single events, and a run is final
-  just when both of those would be.
-- However the months turn out, every day of a run is one that it holds, and its length is one of
-  those given. Each date that it holds, and each length that's given, can really happen.
-- The dates that are needed in any case are exactly those that the run has however the months turn
-  out. No later announcement releases one of them for that run, unless one is withdrawn first.
-- A new announcement never adds a length.
-
-Notices:
-
-- Every event has a notice, with its own preparation days, counted back from its earliest date.
-- A notice that isn't final has the event's projected date, if the projection gives one. A run needs
-  one for each end. Whether that date is called ruled out is only tested.
-- A projection alters nothing else in an event's notice. Neither a projection nor an announcement
-  alters a final one.
-- The changed notices are for exactly the events whose notices differ, the months whose starts have
-  become certain or final, or have stopped being so, and the announced months that a new projection
-  starts on another day, unless the old one had that day too.
-- So a month gets a notice when its announcement and the projection come to differ, whichever was
-  entered first.
-- "Release" names exactly the dates that leave an event's range, and "Also hold" exactly those that
-  join it, for an event that's listed both before and after the change. Neither is given when you
-  withdraw the only announcement, or enter the first one.
-- A removed event releases exactly the dates that it had, less the dates of any event of the same
-  name in the new sheet. It releases none if its latest date has passed, or if that sheet adds an
-  event with the same lunar date and time.
-- So if an event's date or time is changed, no day on which it's held is among those released for
-  the old row, however the months turn out. The same goes if just its name is changed, and the new
-  row wasn't already listed.
-- In both of those, a name stays the same when spaces or invisible characters are put in or taken
-  out. That those are the characters in Unicode's lists, and that any other difference tells names
-  apart, is only tested.
-- The book that a command saves holds the changed notices of that very change, or if there are none,
-  the ones that it held before. That `changes` prints them, and names the right command, is only
-  tested.
-
-What's outstanding:
-
-- The open bookings are exactly the events with two or more dates, of which the latest hasn't
-  passed, less the runs whose first and last dates are both certain.
-- The due preparations are exactly those that should have begun, for events that may still begin
-  today or later. An event with 0 preparation days has none.
-- The next observation is for the first unannounced month whose crescent may be looked for today or
-  later. Its date is the 29th of the month before.
-- The months named as having no decision are exactly those between that month and the nearest
-  announced one before it. Each is unannounced, and its evening has passed. So a month that you
-  skipped can go unnamed once a later one is announced.
-
-## What's checked at run time
-
-Each time the book is read, its history and its projection are held to the 29-or-30 rule again. A
-book that breaks it is reported, and left as it is.
+`stet prove --list-claims` gives the exact claims. Besides these, the 29-or-30 rule is checked each
+time that the book is read. A book whose history or projection breaks it is reported, and left as it
+is.
 
 ## What's only tested
 
-- **The text.** The notices, the kept ones, what's outstanding and the list of months are compared,
-  byte for byte, with a model that lists every way that eight months could go (src/model.tests).
-  That is done after each of a series of generated commands, so it also tests that a command passes
-  on the right values, and that events are listed in order. The history and the error messages have
-  examples only.
-- Reading sheets, dates, runs, the two words and the command line, which sheets are refused, and
-  today's date in Malaysia. To see that ditto marks join no rows, they're tried in every choice of
-  a small sheet's ignored cells.
-- That the book reads back as it was saved, survives a crash or a full disk, and is safe from two
-  runs at once. That includes its kept notices, which are never there without their change.
-- Which commands start a book, and what the others say where there is none.
-- That a book from before `changes` or runs opens. An earlier version refuses a book that has a run,
-  and one from before `changes` refuses a book that has kept notices.
-- Size: a projection of 9,999 years, with 20,000 events and a century of announcements, and a sheet
-  that renames or moves them all. Also 20,000 runs that last for millennia.
+- **The printed text is only tested,** and so are the order of each list and that a command hands
+  the right values to the proved code. That includes the "Check" line, whether a projected date is
+  called ruled out, and what `changes` prints. The notices, what's outstanding and the list of
+  months are compared, byte for byte, with a model that lists every way that eight months could go.
+  The history and the error messages have examples only.
+- **Reading the input is only tested.** That covers the command line, dates, words, which sheets are
+  refused, which characters count as spaces or invisible, and today's date in Malaysia.
+- **Keeping the file is only tested.** The tests show that the book reads back as it was saved,
+  isn't saved over when it's damaged, survives a crash or a full disk, and is safe from two commands
+  at once. They also try a missing book, and one from an earlier version.
+- **Size is only tested,** with a projection of 9,999 years, 20,000 events or runs and a century of
+  announcements.
+
+To check it all, run `stet prove --thorough` and then `stet test --thorough --scripts`. The tests of
+whole commands are in src/commands/, the model is src/model.tests, and the scripts in test/ try the
+built program. NOTES.md has the rules that must always hold, and the finer ones that aren't here.
