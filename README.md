@@ -194,9 +194,9 @@ can't cost you a date. For everything else, names are compared and printed as th
 - **A word is taken even if its month's observation is still to come.** If you type Syawal for
   Ramadan, its dates can become final a month early. Before you release anything, read the month and
   the date in the "Start of" notice. If they're wrong, withdraw that month.
-- **Correcting the only announcement gives no "Also hold".** Withdrawing it leaves no ranges, and
-  the next one prints each range whole. Compare those with your bookings, and hold any date that's
-  new.
+- **Correcting the only announcement gives no "Also hold".** Withdrawing it releases nothing and
+  leaves no ranges, and the next one prints each range whole. Compare those with your bookings, and
+  hold any date that's new.
 - **A sheet that's cut short is taken as whole.** The missing events are "Removed" and their dates
   released, and a cut in the last cell can shorten a preparation time. Release a removed event's
   dates only if you meant to remove it. If you didn't, load the whole sheet, and check your bookings
@@ -232,7 +232,7 @@ follow from it are then wrong too.
   or 30 days, and a refusal changes nothing. A month's start is final just when it's announced and
   not withdrawn, and an event is final just when the starts that decide it are.
 - **Words.** `seen` and `not-seen` count 29 or 30 days from the only start that the announcements
-  allow the month before, and leave the same book as that date would.
+  allow the month before, and are accepted and recorded just as that date would be.
 - **Ranges.** However the months turn out, an event that's held falls within its range, and every
   date in the range can really happen. An evening is one civil day before its daytime. A new
   announcement never adds a date to a range, and never alters a final one.
@@ -259,10 +259,10 @@ is.
 ## What's only tested
 
 - **The printed text is only tested,** and so are the order of each list and that a command hands
-  the right values to the proved code. That includes the "Check" line, whether a projected date is
-  called ruled out, and what `changes` prints. The notices, what's outstanding and the list of
-  months are compared, byte for byte, with a model that lists every way that eight months could go.
-  The history and the error messages have examples only.
+  the right values to the proved code. That includes the "Check" line, that a word gives the same
+  notices as its date, whether a projected date is called ruled out, and what `changes` prints. The
+  notices, what's outstanding and the list of months are compared, byte for byte, with a model that
+  lists every way that eight months could go. The history and the error messages have examples only.
 - **Reading the input is only tested.** That covers the command line, dates, words, which sheets are
   refused, which characters count as spaces or invisible, and today's date in Malaysia.
 - **Keeping the file is only tested.** The tests show that the book reads back as it was saved,
